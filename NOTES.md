@@ -1,0 +1,14 @@
+# Notes
+## Open questions
+- **Should tables be protected against each other?** Each is protected alone. If a town's table is also published as part of a county's, or two tables share a total that only one of them blanks, a reader can subtract one from the other.
+- **Is it enough that a blank's exact count can't be worked out?** The spec speaks of simple subtraction, so a reader may still narrow a blank to a range, such as "1 or 2". A reader who also knows the minimum, and reasons about why this server would have chosen these blanks, may learn more, and sometimes the count.
+- **What is a cell's value to readers?** The spec doesn't say. It's the cell's count, unless the analyst sends values. A total is worth more than any number of other cells.
+- **Who may connect?** The spec names no sign-in or encryption, so there is none, and the server belongs on a trusted network. It keeps nothing, and a client only gets back what came from its own tables.
+
+## Rules that must always hold
+1. No nonzero count below the minimum is ever published, even as a total.
+2. No row or column has exactly one blank, counting its total as one of its cells.
+3. No blank's exact count can be worked out from the totals, even by combining several rows and columns, and knowing that a blank is never 0.
+4. Every published figure is the one that the analyst sent, or the true total.
+5. The public table never shows which reason caused a blank.
+6. Readers lose nothing without cause: every further blank is needed to protect a small count.
