@@ -1,0 +1,37 @@
+// A table of numbers, with a last column and a last row that hold its totals.
+import ./request { Count }
+
+pub type Grid { pub readonly rows: List<List<Int>>, pub readonly width: Size }
+  claim every row in @rows { row.size == @width }
+
+// What belongs at a position of the table with totals, worked out from the numbers alone.
+pub spec fn true_figure(numbers: [List<Count>], row: Int, column: Int) -> Int {
+  if 0 <= row < numbers.size {
+    figure_in_row(numbers[row], column)
+  } else {
+    numbers.sum(each => figure_in_row(each, column))
+  }
+}
+
+spec fn figure_in_row(numbers: [Count], column: Int) -> Int {
+  if 0 <= column < numbers.size { numbers[column] } else { numbers.sum() }
+}
+
+pub fn with_totals(numbers: [List<Count>], columns: Size) -> Grid {
+  require numbers.all(row => row.size == columns)
+  claim result.rows.size == numbers.size + 1 and result.width == columns + 1
+  claim every row in 0..=numbers.size {
+    every column in 0..=columns {
+      result.rows[row][column] == true_figure(numbers, row, column)
+    }
+  }
+
+  var rows = numbers.map(row => List.filled_by(columns + 1, column => entry(row, column)))
+  rows.push(List.filled_by(columns + 1, column => numbers.sum(row => entry(row, column))))
+  Grid { rows, width: columns + 1 }
+}
+
+// A row's number in a column, or its total in the column after its last.
+fn entry(row: [Count], column: Size) -> Int { row.get(column) else row.sum() }
+
+expect with_totals([[1, 2], [30, 40]], 2).rows == [[1, 2, 3], [30, 40, 70], [31, 42, 73]]

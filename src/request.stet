@@ -1,0 +1,32 @@
+// The table that an analyst sends, and what makes one valid.
+import json { Json }
+import unicode
+
+const max_labels = 1_000
+const max_cells = 50_000
+
+// The label of the last row and the last column of a public table, in English and in French.
+pub const total_label = "Total"
+
+pub type Count = Int where 0 <= it <= 1_000_000_000
+pub type Minimum = Int where 1 <= it <= 1_000_000_000
+pub type Name = Text where 1 <= it.size <= 500, "must have 1 to 500 bytes"
+
+// If an analyst's own totals were taken for counts, nothing would stop a reader subtracting from
+// them.
+pub type Label = Name
+  where unicode.name_key(it) != "total", "can't be Total, since the server adds the totals"
+
+pub type Labels = List<Label> where 1 <= it.size <= max_labels, "must have 1 to 1000 labels"
+
+pub data Request is Json {
+  region: Name,
+  title: Name?,
+  minimum: Minimum,
+  rows: Labels,
+  columns: Labels,
+  counts: List<List<Count>>,
+}
+  where rows.size * columns.size <= max_cells, "a table can have at most 50000 counts",
+    counts.size == rows.size and counts.all(row => row.size == columns.size),
+    "counts must have a list for each row, with a number for each column"
