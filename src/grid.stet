@@ -4,6 +4,27 @@ import ./request { Count }
 pub type Grid { pub readonly rows: List<List<Int>>, pub readonly width: Size }
   claim every row in @rows { row.size == @width }
 
+// A position in a Grid, counted from 0.
+pub data Cell { row: Size, column: Size }
+
+pub fn Grid.height(self) -> Size { @rows.size }
+
+pub fn Grid.at(self, cell: Cell) -> Int { @rows[cell.row][cell.column] }
+
+// All the positions, in reading order.
+pub fn Grid.cells(self) -> List<Cell> {
+  var cells = List<Cell>()
+  for row in 0..@height() {
+    for column in 0..@width { cells.push(Cell { row, column }) }
+  }
+
+  cells
+}
+
+pub fn Grid.is_in_last_row(self, cell: Cell) -> Bool { cell.row == @height() - 1 }
+
+pub fn Grid.is_in_last_column(self, cell: Cell) -> Bool { cell.column == @width - 1 }
+
 // What belongs at a position of the table with totals, worked out from the numbers alone.
 pub spec fn true_figure(numbers: [List<Count>], row: Int, column: Int) -> Int {
   if 0 <= row < numbers.size {

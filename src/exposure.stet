@@ -1,0 +1,90 @@
+// Finds the blanks that a reader could work out from the totals.
+//
+// A blank is safe if some other table, with a different count there, would be published just the
+// same. To make such a table, add 1 to the blank or take 1 away. Its column no longer adds up, so
+// make up for that in another blank of the column, then in another blank of that one's row, and so
+// on, until you reach the row where you began.
+//
+// So think of each row and each column as a node of a graph, called a line, and of each blank as an
+// edge between its two lines. A blank is safe exactly when it's on a cycle. Crossing an edge one
+// way adds 1 to its count, and crossing it the other way takes 1 away. Readers know that a 0 is
+// never blanked, so a count of 1 can only be crossed the way that adds.
+import graph { Graph }
+import ./grid { Cell, Grid }
+
+// The rows are numbered first, and then the columns.
+pub type Line = Size
+
+pub fn line_count(counts: Grid) -> Size { counts.height() + counts.width }
+
+// A cell's two lines, in the direction that adds 1 to its count. The totals of rows and of columns
+// point the other way, since they're on the other side of their sums.
+pub fn rising_edge(counts: Grid, cell: Cell) -> (Line, Line) {
+  column = counts.height() + cell.column
+  is_reversed = counts.is_in_last_row(cell) != counts.is_in_last_column(cell)
+  if is_reversed { (column, cell.row) } else { (cell.row, column) }
+}
+
+pub fn can_fall(count: Int) -> Bool { count > 1 }
+
+// Returns the blanks that aren't on a cycle, in the order given. It takes linear time.
+pub fn exposed(counts: Grid, blanks: [Cell]) -> List<Cell> {
+  var edges = List<(Int, Int)>()
+  for cell in blanks {
+    (from, to) = rising_edge(counts, cell)
+    edges.push((from, to))
+    if can_fall(counts.at(cell)) { edges.push((to, from)) }
+  }
+
+  // A cycle stays inside one strongly connected component. That isn't enough, since an edge that
+  // goes both ways joins its ends by itself. But inside a component, each edge that isn't a bridge
+  // is on a true cycle (Boesch and Tindell, 1980).
+  components = graph_of(counts, edges).strongly_connected_components().labels
+  var inner_edges = List<(Int, Int)>()
+  for cell in blanks {
+    (from, to) = rising_edge(counts, cell)
+    if components[from] == components[to] { inner_edges.extend([(from, to), (to, from)]) }
+  }
+
+  groups = groups_between_bridges(graph_of(counts, inner_edges))
+  blanks.filter(cell => {
+    (from, to) = rising_edge(counts, cell)
+    groups[from] != groups[to]
+  })
+}
+
+fn graph_of(counts: Grid, edges: [(Int, Int)]) -> Graph {
+  Graph.from_edges(line_count(counts), edges) else panic("every blank is in the table")
+}
+
+// Labels the nodes of an undirected graph, so that two have the same label if they'd stay connected
+// without any one edge. If each edge is kept only in the direction that a depth-first search first
+// takes it, those are the strongly connected components.
+fn groups_between_bridges(undirected: Graph) -> List<u32> {
+  var search = Search { depths: List.filled(undirected.node_count, none) }
+  for node in 0..undirected.node_count {
+    if search.depths[node] is none { search.visit(undirected, node, 0) }
+  }
+
+  oriented = Graph.from_edges(undirected.node_count, search.edges)
+    else panic("the search only takes the graph's own edges")
+  oriented.strongly_connected_components().labels
+}
+
+type Search { depths: List<Int?>, edges: List<(Int, Int)> = [] }
+
+// This goes no deeper than a table has lines, which the request's limits keep to about 2,000.
+fn Search.visit(edit self, undirected: Graph, node: Line, depth: Int) {
+  @depths[node] = depth
+  for next in undirected.successors(node) {
+    match @depths[next] {
+      none => {
+        @edges.push((node, next))
+        @visit(undirected, next, depth + 1)
+      }
+
+      // Only an edge back to an ancestor above the parent hasn't been taken yet.
+      some(other) => if other < depth - 1 { @edges.push((node, next)) }
+    }
+  }
+}
