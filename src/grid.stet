@@ -25,6 +25,8 @@ pub fn Grid.is_in_last_row(self, cell: Cell) -> Bool { cell.row == @height() - 1
 
 pub fn Grid.is_in_last_column(self, cell: Cell) -> Bool { cell.column == @width - 1 }
 
+pub fn Grid.is_total(self, cell: Cell) -> Bool { @is_in_last_row(cell) or @is_in_last_column(cell) }
+
 // What belongs at a position of the table with totals, worked out from the numbers alone.
 pub spec fn true_figure(numbers: [List<Count>], row: Int, column: Int) -> Int {
   if 0 <= row < numbers.size {

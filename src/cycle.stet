@@ -1,0 +1,99 @@
+// Finds the cheapest way to protect one blank, which is a cycle through it in the graph that
+// exposure.stet describes.
+import ./exposure { Line, can_fall, line_count, rising_edge }
+import ./grid { Cell, Grid }
+
+// What readers lose. Fields are compared in order, so a total is only blanked as a last resort.
+pub data Loss { totals: Int = 0, value: Int = 0, cells: Int = 0 }
+pub Loss is Ordered
+
+fn Loss.plus(self, other: Loss) -> Loss {
+  Loss { totals: @totals + other.totals, value: @value + other.value, cells: @cells + other.cells }
+}
+
+pub fn loss_of(values: Grid, cell: Cell) -> Loss {
+  Loss { totals: if values.is_total(cell) { 1 } else { 0 }, value: values.at(cell), cells: 1 }
+}
+
+// Returns the cells to blank so that `target` is on a cycle, with the least loss to readers. The
+// target's count can't be 0.
+pub fn cheapest_cover(
+  counts: Grid,
+  values: Grid,
+  is_blank: [List<Bool>],
+  target: Cell,
+) -> List<Cell> {
+  (from, to) = rising_edge(counts, target)
+  var best = cheapest_path(counts, values, is_blank, target, to, from)
+    else panic("a count can always rise along with the totals that include it")
+  if can_fall(counts.at(target))
+      and cheapest_path(counts, values, is_blank, target, from, to) is some(falling)
+      and falling.loss < best.loss {
+    best = falling
+  }
+
+  best.cells.filter(cell => not is_blank[cell.row][cell.column])
+}
+
+data Route { loss: Loss, cells: List<Cell> }
+
+// The best way to a line that has been found so far. The start has no previous line.
+data Arrival { loss: Loss, previous: Line? }
+
+// Dijkstra's algorithm, without crossing `avoided`. Cells that are already blank cost nothing.
+fn cheapest_path(
+  counts: Grid,
+  values: Grid,
+  is_blank: [List<Bool>],
+  avoided: Cell,
+  start: Line,
+  goal: Line,
+) -> Route? {
+  var arrivals: List<Arrival?> = List.filled(line_count(counts), none)
+  var frontier = Heap<(Loss, Line)>()
+  arrivals[start] = Arrival { loss: Loss {}, previous: none }
+  frontier.push((Loss {}, start), (a, b) => a < b)
+  loop {
+    (loss, line) = try frontier.pop((a, b) => a < b)
+    if line == goal {
+      return Route { loss, cells: cells_on_way(counts, arrivals, goal) }
+    }
+
+    if arrivals[line] is some(best) and best.loss < loss { continue }
+
+    (first, end) = crossing_lines(counts, line)
+    for next in first..end {
+      cell = cell_between(counts, line, next)
+      if cell == avoided or not can_cross(counts, cell, line) { continue }
+      total = if is_blank[cell.row][cell.column] { loss } else { loss.plus(loss_of(values, cell)) }
+      if arrivals[next] is some(known) and known.loss <= total { continue }
+      arrivals[next] = Arrival { loss: total, previous: line }
+      frontier.push((total, next), (a, b) => a < b)
+    }
+  }
+}
+
+// A 0 is never blanked. Readers often know that a cell has to be empty, so it would hide nothing.
+fn can_cross(counts: Grid, cell: Cell, from: Line) -> Bool {
+  count = counts.at(cell)
+  can_fall(count) or (count > 0 and rising_edge(counts, cell).0 == from)
+}
+
+// The range of the columns for a row, and of the rows for a column.
+fn crossing_lines(counts: Grid, line: Line) -> (Line, Line) {
+  if line < counts.height() { (counts.height(), line_count(counts)) } else { (0, counts.height()) }
+}
+
+fn cell_between(counts: Grid, a: Line, b: Line) -> Cell {
+  Cell { row: min(a, b), column: max(a, b) - counts.height() }
+}
+
+fn cells_on_way(counts: Grid, arrivals: [Arrival?], goal: Line) -> List<Cell> {
+  var cells = List<Cell>(), line = goal
+  while arrivals[line]?.previous is some(previous) {
+    cells.push(cell_between(counts, previous, line))
+    line = previous
+  }
+
+  cells
+}
