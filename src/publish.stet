@@ -1,6 +1,7 @@
 // Makes the table that may be published.
 import json { Json }
-import ./grid
+import ./grid { Cell, Grid }
+import ./protect
 import ./request { Request, total_label }
 
 // Every blank is a none, whatever its reason. The minimum is left out, since it would tell a reader
@@ -15,17 +16,37 @@ pub data PublicTable is Json {
 
 pub fn publish(request: Request) -> PublicTable {
   counts = grid.with_totals(request.counts, request.columns.size)
+  small = counts.cells().filter(cell => is_small(counts.at(cell), request.minimum))
+  further = protect.further_blanks(counts, counts, small)
+  cells = blanked(counts, request.minimum, Set.of(further))
+
+  // The search is tested and not proved, so nothing leaves on its word alone.
+  if has_lone_blank(cells, counts.width) { panic("the search left a blank alone in its line") }
   PublicTable {
     region: request.region,
     title: request.title,
     rows: with_total_label(request.rows),
     columns: with_total_label(request.columns),
-    cells: counts.rows.map(row => row.map(count => shown(count, request.minimum))),
+    cells,
   }
 }
 
-fn shown(count: Int, minimum: Int) -> Int? {
-  if 0 < count < minimum { none } else { count }
+fn is_small(count: Int, minimum: Int) -> Bool { 0 < count < minimum }
+
+fn blanked(counts: Grid, minimum: Int, further: Set<Cell>) -> List<List<Int?>> {
+  List.filled_by(counts.height(), row => List.filled_by(counts.width, column => {
+    cell = Cell { row, column }
+    count = counts.at(cell)
+    if is_small(count, minimum) or further.has(cell) { none } else { some(count) }
+  }))
+}
+
+fn has_lone_blank(cells: [List<Int?>], width: Size) -> Bool {
+  for column in 0..width {
+    if cells.count(row => row[column] is none) == 1 { return true }
+  }
+
+  cells.any(row => row.count(cell => cell is none) == 1)
 }
 
 fn with_total_label(labels: [Text]) -> List<Text> { labels + [total_label] }

@@ -1,0 +1,77 @@
+import random
+import ./reader
+import ./request { Count, Label, Minimum }
+import ./samples
+
+fn request_for(counts: [List<Count>], minimum: Minimum) -> Request {
+  Request {
+    region: "Elk",
+    title: none,
+    minimum,
+    rows: List.filled_by(counts.size, i => Label("row {i}")),
+    columns: List.filled_by(counts[0].size, i => Label("column {i}")),
+    counts,
+  }
+}
+
+// The public table as text, with x for a blank.
+fn picture(request: Request) -> Text {
+  publish(request).cells
+    .map(row => row.map(cell => cell.map(n => "{n}") else "x").join(" "))
+    .join(" | ")
+}
+
+test "a small count takes the cheapest square with it" {
+  expect picture(request_for([[2, 50, 9], [8, 60, 7], [70, 80, 90]], 5))
+    == "x 50 x 61 | x 60 x 75 | 70 80 90 240 | 80 190 106 376"
+}
+
+test "small counts that protect each other need nothing more" {
+  expect picture(request_for([[2, 3, 9], [4, 2, 7]], 5)) == "x x 9 14 | x x 7 13 | 6 5 16 27"
+}
+
+test "two ones in a row don't protect each other" {
+  expect picture(request_for([[1, 1, 9], [8, 6, 7]], 5)) == "x x x 11 | x x x 21 | 9 7 16 32"
+}
+
+test "a small total is blanked, and can't be added up from its row" {
+  expect picture(request_for([[3, 0], [8, 6], [20, 30]], 5))
+    == "x 0 x | x 6 x | 20 30 50 | 31 36 67"
+}
+
+test "zeros and counts at the minimum are published" {
+  expect picture(request_for([[0, 5], [0, 0]], 5)) == "0 5 5 | 0 0 0 | 0 5 5"
+  expect picture(request_for([[1, 1]], 1)) == "1 1 2 | 1 1 2"
+}
+
+test "the check finds a lone blank in a row or in a column" {
+  expect has_lone_blank([[none, 1], [none, 2]], 2)
+  expect has_lone_blank([[none, none], [1, 2]], 2)
+  expect not has_lone_blank([[none, none], [none, none]], 2)
+}
+
+fn add_totals(counts: [List<Count>]) -> List<List<Int>> {
+  var rows = counts.map(row => row.map(count => Int(count)))
+  rows.push(List.filled_by(counts[0].size, column => counts.sum(row => row[column])))
+  for edit row in rows { row.push(row.sum()) }
+  rows
+}
+
+test "random tables keep the rules, and a reader can solve none of their blanks" {
+  var rng = random.new(3)
+  for _ in 0..2000 {
+    counts = samples.random_counts(edit rng, 4)
+    minimum = Minimum(1 + rng.below(6))
+    truth = add_totals(counts)
+    cells = publish(request_for(counts, minimum)).cells
+    expect cells.map(row => row.size) == truth.map(row => row.size)
+    for r, row in truth {
+      for c, count in row {
+        if 1 <= count < minimum { expect cells[r][c] is none }
+        if count == 0 or cells[r][c] is not none { expect cells[r][c] == count }
+      }
+    }
+
+    expect reader.solved_blanks(truth, cells).is_empty()
+  }
+}
