@@ -1,12 +1,18 @@
 // Chooses the further cells to blank, so that no small count can be worked out.
 //
-// Finding the very cheapest choice is NP-hard, so this protects one count at a time, as cheaply as
-// it can given the blanks so far.
+// Finding the very cheapest choice is NP-hard. So this protects one count at a time, as cheaply as
+// it can given the blanks so far, and then gives back the cells that turned out not to be needed.
 import ./cycle
 import ./exposure { exposed }
 import ./grid { Cell, Grid }
 
-pub fn further_blanks(counts: Grid, values: Grid, small: [Cell]) -> List<Cell> {
+// Returns each further blank, with a small count that could be worked out without it.
+pub fn further_blanks(counts: Grid, values: Grid, small: [Cell]) -> Map<Cell, Cell> {
+  candidates = cover_each(counts, values, small)
+  keep_needed(counts, small, candidates.sorted_by(cell => cycle.loss_of(values, cell)))
+}
+
+fn cover_each(counts: Grid, values: Grid, small: [Cell]) -> List<Cell> {
   var blanks = copy small
   var is_blank = counts.rows.map(row => row.map(_ => false))
   for cell in small { is_blank[cell.row][cell.column] = true }
@@ -20,4 +26,28 @@ pub fn further_blanks(counts: Grid, values: Grid, small: [Cell]) -> List<Cell> {
   }
 
   blanks.split_off(small.size)
+}
+
+// Tries to do without each candidate, from the last to the first. One pass is enough, since a cell
+// that's needed stays needed when others are given back. And each one that's kept is safe itself,
+// since it's on the cycle that protects its small count.
+fn keep_needed(counts: Grid, small: [Cell], candidates: [Cell]) -> Map<Cell, Cell> {
+  var needed = Map<Cell, Cell>()
+  var blanks = small + candidates
+  for at, candidate in reverse candidates {
+    // Only candidates that have been kept come after this one, so the others don't move.
+    _ = blanks.swap_remove(small.size + at)
+    if first_exposed_small(counts, blanks, small) is some(protected) {
+      needed[candidate] = protected
+      blanks.push(candidate)
+    }
+  }
+
+  needed
+}
+
+// The small counts come first in `blanks`, so if any is exposed, the first exposed blank is one.
+fn first_exposed_small(counts: Grid, blanks: [Cell], small: [Cell]) -> Cell? {
+  first = try exposed(counts, blanks).first()
+  if small.has(first) { first } else { none }
 }

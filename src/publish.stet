@@ -18,7 +18,7 @@ pub fn publish(request: Request) -> PublicTable {
   counts = grid.with_totals(request.counts, request.columns.size)
   small = counts.cells().filter(cell => is_small(counts.at(cell), request.minimum))
   further = protect.further_blanks(counts, counts, small)
-  cells = blanked(counts, request.minimum, Set.of(further))
+  cells = blanked(counts, request.minimum, further)
 
   // The search is tested and not proved, so nothing leaves on its word alone.
   if has_lone_blank(cells, counts.width) { panic("the search left a blank alone in its line") }
@@ -33,7 +33,7 @@ pub fn publish(request: Request) -> PublicTable {
 
 fn is_small(count: Int, minimum: Int) -> Bool { 0 < count < minimum }
 
-fn blanked(counts: Grid, minimum: Int, further: Set<Cell>) -> List<List<Int?>> {
+fn blanked(counts: Grid, minimum: Int, further: Map<Cell, Cell>) -> List<List<Int?>> {
   List.filled_by(counts.height(), row => List.filled_by(counts.width, column => {
     cell = Cell { row, column }
     count = counts.at(cell)

@@ -1,0 +1,32 @@
+import random
+import ./samples
+
+test "every further blank is needed by the count that it names, and together they're enough" {
+  var rng = random.new(4), given_back = 0
+  for _ in 0..1000 {
+    numbers = samples.random_counts(edit rng, 9)
+    counts = grid.with_totals(numbers, numbers[0].size)
+    minimum = 2 + rng.below(5)
+    small = counts.cells().filter(cell => 0 < counts.at(cell) < minimum)
+    further = further_blanks(counts, counts, small)
+    blanks = small + further.keys()
+    expect exposed(counts, blanks).is_empty()
+    for cell, protected in further {
+      expect counts.at(cell) >= minimum and small.has(protected)
+      expect exposed(counts, blanks.filter(other => other != cell)).has(protected)
+    }
+
+    given_back += cover_each(counts, counts, small).size - further.size
+  }
+
+  expect given_back > 0
+}
+
+test "a cell that a later cycle makes needless is given back" {
+  // The 2 first takes the cheap square with the 5s. The 3 then takes a square that protects both.
+  counts = grid.with_totals([[2, 5, 20], [5, 5, 0], [20, 0, 3]], 3)
+  small = [Cell { row: 0, column: 0 }, Cell { row: 2, column: 2 }]
+  expect cover_each(counts, counts, small).size == 5
+  expect Set.of(further_blanks(counts, counts, small).keys())
+    == Set.of([Cell { row: 0, column: 2 }, Cell { row: 2, column: 0 }])
+}
