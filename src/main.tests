@@ -16,18 +16,47 @@ fn one_count(region: Str, count: Int) -> Text {
   `{"region":"` + region + `","minimum":5,"rows":["a"],"columns":["b"],"counts":[[` + "{count}]]}\n"
 }
 
-fn public_frame(region: Str, figure: Str) -> Text {
-  `{"frame":"public","region":"`
-    + region
-    + `","rows":["a","Total"],"columns":["b","Total"],`
-    + `"cells":`
-    + "[[{figure},{figure}],[{figure},{figure}]]}"
+// The frames that answer `one_count`, if the count isn't small.
+fn unblanked(region: Str, count: Int) -> List<Text> {
+  [
+    `{"frame":"public","region":"`
+      + region
+      + `","rows":["a","Total"],"columns":["b","Total"],`
+      + `"cells":`
+      + "[[{count},{count}],[{count},{count}]]}",
+    `{"frame":"internal","region":"` + region + `","minimum":5,"blanks":[]}`,
+  ]
 }
 
-test "tables come back in order, with totals, and with small counts blank" with scenarios {
+test "a table comes back ready to publish, and its reasons follow in a frame of their own"
+    with scenarios {
+  sent = `{"region":"Rivière-Élan","title":"Commuters","minimum":5,"rows":["Walk","Drive"],`
+    + `"columns":["15-24","25-64","65+"],"counts":[[2,50,9],[8,60,7]]}`
+  public = `{"frame":"public","region":"Rivière-Élan","title":"Commuters",`
+    + `"rows":["Walk","Drive","Total"],"columns":["15-24","25-64","65+","Total"],`
+    + `"cells":[[null,50,null,61],[null,60,null,75],[10,110,16,136]]}`
+  internal = `{"frame":"internal","region":"Rivière-Élan","title":"Commuters","minimum":5,`
+    + `"blanks":[{"reason":"small","row":0,"column":0},`
+    + `{"reason":"protective","row":0,"column":2,"protects":{"row":0,"column":0}},`
+    + `{"reason":"protective","row":1,"column":0,"protects":{"row":0,"column":0}},`
+    + `{"reason":"protective","row":1,"column":2,"protects":{"row":0,"column":0}}]}`
+  with_server(() => { expect send("a", sent + "\r\n") == [public, internal] })
+}
+
+test "tables come back in order, however the stream is split" with scenarios {
+  stream = one_count("Elk", 9) + one_count("Fox", 5) + one_count("Owl", 0)
+  cut = each(0, 30, 100)
   with_server(() => {
-    expect send("a", one_count("Elk", 4) + one_count("Fox", 5) + one_count("Owl", 0))
-      == [public_frame("Elk", "null"), public_frame("Fox", "5"), public_frame("Owl", "0")]
+    expect send("a", stream[..cut]) + send("a", stream[cut..])
+      == unblanked("Elk", 9) + unblanked("Fox", 5) + unblanked("Owl", 0)
+  })
+}
+
+test "each table has its own minimum" with scenarios {
+  with_server(() => {
+    frames = send("a", one_count("Elk", 7).replace(":5", ":8") + one_count("Fox", 7))
+    expect frames[0].ends_with(`"cells":[[null,null],[null,null]]}`)
+    expect frames[2..] == unblanked("Fox", 7)
   })
 }
 
@@ -47,9 +76,8 @@ test "a table that isn't valid is refused, and the stream goes on" with scenario
   )
   with_server(() => {
     frames = send("a", one_count("Elk", 7).replace(good, bad) + one_count("Fox", 8))
-    expect frames.size == 2
     expect frames[0].starts_with(`{"frame":"error",`) and frames[0].contains(message)
-    expect frames[1] == public_frame("Fox", "8")
+    expect frames[1..] == unblanked("Fox", 8)
   })
 }
 
@@ -68,13 +96,13 @@ test "analysts who send at once each get their own table" with scenarios {
       tasks.map_index(3, i => send("analyst-{i}", one_count("Town {i}", 10 + i)))
     })
 
-    for i, reply in replies { expect reply == [public_frame("Town {i}", "{10 + i}")] }
+    for i, reply in replies { expect reply == unblanked("Town {i}", 10 + i) }
   })
 }
 
 test "a shutdown doesn't wait for an idle analyst" with scenarios {
   with_server(() => {
-    expect send("a", one_count("Elk", 7)) == [public_frame("Elk", "7")]
+    expect send("a", one_count("Elk", 7)) == unblanked("Elk", 7)
     since = checkpoint()
     send_sigterm()
     expect since.exit_codes() == [0]

@@ -1,7 +1,8 @@
-// Makes the table that may be published.
+// Makes the table that may be published, and the reasons that go beside it.
 import json { Json }
 import ./grid { Cell, Grid }
 import ./protect
+import ./reasons { Reasons }
 import ./request { Request, total_label }
 
 // Every blank is a none, whatever its reason. The minimum is left out, since it would tell a reader
@@ -14,7 +15,9 @@ pub data PublicTable is Json {
   cells: List<List<Int?>>,
 }
 
-pub fn publish(request: Request) -> PublicTable {
+pub data Publication { public: PublicTable, internal: Reasons }
+
+pub fn publish(request: Request) -> Publication {
   counts = grid.with_totals(request.counts, request.columns.size)
   small = counts.cells().filter(cell => is_small(counts.at(cell), request.minimum))
   further = protect.further_blanks(counts, counts, small)
@@ -22,13 +25,15 @@ pub fn publish(request: Request) -> PublicTable {
 
   // The search is tested and not proved, so nothing leaves on its word alone.
   if has_lone_blank(cells, counts.width) { panic("the search left a blank alone in its line") }
-  PublicTable {
+  public = PublicTable {
     region: request.region,
     title: request.title,
     rows: with_total_label(request.rows),
     columns: with_total_label(request.columns),
     cells,
   }
+
+  Publication { public, internal: reasons.explain(request, small, further) }
 }
 
 fn is_small(count: Int, minimum: Int) -> Bool { 0 < count < minimum }

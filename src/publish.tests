@@ -16,7 +16,7 @@ fn request_for(counts: [List<Count>], minimum: Minimum) -> Request {
 
 // The public table as text, with x for a blank.
 fn picture(request: Request) -> Text {
-  publish(request).cells
+  publish(request).public.cells
     .map(row => row.map(cell => cell.map(n => "{n}") else "x").join(" "))
     .join(" | ")
 }
@@ -63,7 +63,7 @@ test "random tables keep the rules, and a reader can solve none of their blanks"
     counts = samples.random_counts(edit rng, 4)
     minimum = Minimum(1 + rng.below(6))
     truth = add_totals(counts)
-    cells = publish(request_for(counts, minimum)).cells
+    cells = publish(request_for(counts, minimum)).public.cells
     expect cells.map(row => row.size) == truth.map(row => row.size)
     for r, row in truth {
       for c, count in row {
@@ -74,4 +74,32 @@ test "random tables keep the rules, and a reader can solve none of their blanks"
 
     expect reader.solved_blanks(truth, cells).is_empty()
   }
+}
+
+test "each blank has one reason, and only small counts are called small" {
+  var rng = random.new(5)
+  for _ in 0..500 {
+    counts = samples.random_counts(edit rng, 6)
+    truth = add_totals(counts)
+    Publication { public, internal } = publish(request_for(counts, 5))
+    var explained = Set<(Int, Int)>()
+    for blank in internal.blanks {
+      (row, column) = match blank {
+        :small(cell) => (cell.row, cell.column)
+        :protective(protection) => (protection.row, protection.column)
+      }
+
+      expect public.cells[row][column] is none and explained.add((row, column))
+      expect (blank is :small(_)) == (truth[row][column] < 5)
+    }
+
+    expect explained.size == public.cells.sum(row => row.count(cell => cell is none))
+  }
+}
+
+test "tables whose blanks have opposite reasons are published alike" {
+  first = publish(request_for([[2, 8], [8, 2]], 5))
+  second = publish(request_for([[8, 2], [2, 8]], 3))
+  expect json.encode(first.public) == json.encode(second.public)
+  expect first.internal.blanks != second.internal.blanks
 }

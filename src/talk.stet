@@ -3,7 +3,8 @@ import json { Json }
 import net
 import tasks
 import server/listener
-import ./publish { PublicTable }
+import ./publish { PublicTable, Publication }
+import ./reasons { Reasons }
 import ./request { Request }
 
 const max_line_size = 4 << 20
@@ -13,13 +14,18 @@ pub const options: listener.Options = listener.Options {
   shutdown_timeout: 4s,
 }
 
-type Frame = public(PublicTable) | error(Refusal)
+type Frame = public(PublicTable) | internal(Reasons) | error(Refusal)
 data Refusal { message: Text }
 Frame is Json { tag = :member("frame") }
 
 fn Frame.line(self) -> Text { "{json.encode(self)}\n" }
 
 fn error_line(message: Str) -> Text { Frame.error(Refusal { message }).line() }
+
+fn answer(request: Request) -> Text {
+  Publication { public, internal } = publish.publish(request)
+  Frame.public(public).line() + Frame.internal(internal).line()
+}
 
 pub fn handle_connection(edit connection: listener.Connection) {
   loop {
@@ -33,7 +39,7 @@ pub fn handle_connection(edit connection: listener.Connection) {
       continue
     }
 
-    connection.send(Frame.public(publish.publish(request)).line())
+    connection.send(answer(request))
   }
 }
 
