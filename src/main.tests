@@ -70,6 +70,9 @@ test "a table that isn't valid is refused, and the stream goes on" with scenario
     ("[[7]]", "[[1000000001]]", "counts[0][0]"),
     ("[[7]]", "[[7,7]]", "a number for each column"),
     ("[[7]]", "[]", "a list for each row"),
+    ("[[7]]", `[[7]],"values":[[1,2]]`, "the same shape as counts"),
+    ("[[7]]", `[[7]],"values":[[-1]]`, "values[0][0]"),
+    (`"minimum":5`, `"minimum":5,"minimum":1`, "minimum"),
     (`["a"]`, "[]", "1 to 1000 labels"),
     (`["b"]`, `[" TOTAL"]`, "the server adds the totals"),
     (`"Elk"`, `""`, "region"),

@@ -19,8 +19,9 @@ pub data Publication { public: PublicTable, internal: Reasons }
 
 pub fn publish(request: Request) -> Publication {
   counts = grid.with_totals(request.counts, request.columns.size)
+  values = grid.with_totals(request.values else request.counts, request.columns.size)
   small = counts.cells().filter(cell => is_small(counts.at(cell), request.minimum))
-  further = protect.further_blanks(counts, counts, small)
+  further = protect.further_blanks(counts, values, small)
   cells = blanked(counts, request.minimum, further)
 
   // The search is tested and not proved, so nothing leaves on its word alone.

@@ -26,6 +26,18 @@ test "a small count takes the cheapest square with it" {
     == "x 50 x 61 | x 60 x 75 | 70 80 90 240 | 80 190 106 376"
 }
 
+test "the analyst's values decide which cells are given up" {
+  request = request_for([[2, 50, 9], [8, 60, 7], [70, 80, 90]], 5)
+  expect picture(Request { ..request, values: [[1, 1, 9], [9, 9, 9], [1, 1, 9]] })
+    == "x x 9 61 | 8 60 7 75 | x x 90 240 | 80 190 106 376"
+}
+
+test "no value gets a small count published, or a cell blanked for nothing" {
+  request = request_for([[2, 50, 9], [8, 60, 7]], 5)
+  expect picture(Request { ..request, values: [[1_000_000_000, 0, 0], [0, 0, 0]] })
+    == "x x 9 61 | x x 7 75 | 10 110 16 136"
+}
+
 test "small counts that protect each other need nothing more" {
   expect picture(request_for([[2, 3, 9], [4, 2, 7]], 5)) == "x x 9 14 | x x 7 13 | 6 5 16 27"
 }
@@ -63,7 +75,12 @@ test "random tables keep the rules, and a reader can solve none of their blanks"
     counts = samples.random_counts(edit rng, 4)
     minimum = Minimum(1 + rng.below(6))
     truth = add_totals(counts)
-    cells = publish(request_for(counts, minimum)).public.cells
+    var request = request_for(counts, minimum)
+    if rng.below(2) == 0 {
+      request.values = counts.map(row => row.map(_ => Count(rng.below(4))))
+    }
+
+    cells = publish(request).public.cells
     expect cells.map(row => row.size) == truth.map(row => row.size)
     for r, row in truth {
       for c, count in row {

@@ -26,7 +26,14 @@ pub data Request is Json {
   rows: Labels,
   columns: Labels,
   counts: List<List<Count>>,
+  values: List<List<Count>>? = none,  // What each cell is worth to readers, if not its count.
 }
   where rows.size * columns.size <= max_cells, "a table can have at most 50000 counts",
-    counts.size == rows.size and counts.all(row => row.size == columns.size),
-    "counts must have a list for each row, with a number for each column"
+    has_shape(counts, rows.size, columns.size),
+    "counts must have a list for each row, with a number for each column",
+    if values is some(given) { has_shape(given, rows.size, columns.size) },
+    "values must have the same shape as counts"
+
+fn has_shape(numbers: [List<Count>], height: Size, width: Size) -> Bool {
+  numbers.size == height and numbers.all(row => row.size == width)
+}
