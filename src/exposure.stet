@@ -73,7 +73,7 @@ fn groups_between_bridges(undirected: Graph) -> List<u32> {
 
 type Search { depths: List<Int?>, edges: List<(Int, Int)> = [] }
 
-// This goes no deeper than a table has lines, which the request's limits keep to about 2,000.
+// allow(may-not-terminate): each call visits a new line, and a table has only about 1,000.
 fn Search.visit(edit self, undirected: Graph, node: Line, depth: Int) {
   @depths[node] = depth
   for next in undirected.successors(node) {

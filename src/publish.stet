@@ -1,9 +1,10 @@
 // Makes the table that may be published, and the reasons that go beside it.
 import json { Json }
-import ./grid { Cell, Grid }
+import ./exposure
+import ./grid { Cell, Grid, true_figure }
 import ./protect
 import ./reasons { Reasons }
-import ./request { Request, total_label }
+import ./request { Label, Request, total_label }
 
 // Every blank is a none, whatever its reason. The minimum is left out, since it would tell a reader
 // how small some of the blanks are.
@@ -18,6 +19,33 @@ pub data PublicTable is Json {
 pub data Publication { public: PublicTable, internal: Reasons }
 
 pub fn publish(request: Request) -> Publication {
+  // The table keeps its names and its shape, with a row and a column added for the totals.
+  claim result.public.region == request.region and result.public.title == request.title
+  claim is_labelled(result.public.rows, request.rows)
+  claim is_labelled(result.public.columns, request.columns)
+  claim result.public.cells.size == request.rows.size + 1
+  claim every row in result.public.cells { row.size == request.columns.size + 1 }
+
+  // No nonzero count below the minimum is published.
+  claim every row in result.public.cells {
+    every cell in row {
+      if cell is some(figure) { figure == 0 or figure >= request.minimum }
+    }
+  }
+
+  // Published figures are unchanged, and published totals are true.
+  claim every r, row in result.public.cells {
+    every c, cell in row {
+      if cell is some(figure) { figure == true_figure(request.counts, r, c) }
+    }
+  }
+
+  // No row or column has exactly one blank. This holds because of the check below.
+  claim every row in result.public.cells { row.count(cell => cell is none) != 1 }
+  claim every c in 0..=request.columns.size {
+    result.public.cells.count(row => row[c] is none) != 1
+  }
+
   counts = grid.with_totals(request.counts, request.columns.size)
   values = grid.with_totals(request.values else request.counts, request.columns.size)
   small = counts.cells().filter(cell => is_small(counts.at(cell), request.minimum))
@@ -26,6 +54,9 @@ pub fn publish(request: Request) -> Publication {
 
   // The search is tested and not proved, so nothing leaves on its word alone.
   if has_lone_blank(cells, counts.width) { panic("the search left a blank alone in its line") }
+  blanks = counts.cells().filter(cell => cells[cell.row][cell.column] is none)
+  if not exposure.exposed(counts, blanks).is_empty() { panic("the search left a blank exposed") }
+
   public = PublicTable {
     region: request.region,
     title: request.title,
@@ -35,6 +66,33 @@ pub fn publish(request: Request) -> Publication {
   }
 
   Publication { public, internal: reasons.explain(request, small, further) }
+}
+
+spec fn is_labelled(public: [Text], sent: [Label]) -> Bool {
+  public.size == sent.size + 1
+    and public[sent.size] == "Total"
+    and every i in 0..sent.size { public[i] == sent[i] }
+}
+
+// Two tables with the same names, the same cells blank and the same figures elsewhere are published
+// alike, whatever their hidden counts, minimums and values. So a blank doesn't show its reason.
+pub proof fn reasons_never_show(a: Request, b: Request) {
+  require a.region == b.region, a.title == b.title, a.rows == b.rows, a.columns == b.columns
+  claim if publish(a) returns first and publish(b) returns second {
+    if look_alike(a, first.public, b, second.public) { first.public == second.public }
+  }
+}
+
+spec fn look_alike(a: Request, public_a: PublicTable, b: Request, public_b: PublicTable) -> Bool {
+  every r in 0..=a.rows.size {
+    every c in 0..=a.columns.size {
+      match (public_a.cells[r][c], public_b.cells[r][c]) {
+        (none, none) => true
+        (some(_), some(_)) => true_figure(a.counts, r, c) == true_figure(b.counts, r, c)
+        else => false
+      }
+    }
+  }
 }
 
 fn is_small(count: Int, minimum: Int) -> Bool { 0 < count < minimum }
@@ -48,7 +106,13 @@ fn blanked(counts: Grid, minimum: Int, further: Map<Cell, Cell>) -> List<List<In
 }
 
 fn has_lone_blank(cells: [List<Int?>], width: Size) -> Bool {
+  require cells.all(row => row.size == width)
+  claim result or every row in cells { row.count(cell => cell is none) != 1 }
+  claim result or every c in 0..width { cells.count(row => row[c] is none) != 1 }
+
   for column in 0..width {
+    invariant every c in 0..column { cells.count(row => row[c] is none) != 1 }
+
     if cells.count(row => row[column] is none) == 1 { return true }
   }
 
