@@ -12,3 +12,14 @@
 4. Every published figure is the one that the analyst sent, or the true total.
 5. The public table never shows which reason caused a blank.
 6. Readers lose nothing without cause: every further blank is needed to protect a small count.
+
+## Other rules
+- A 0 is never blanked, since readers often know that a cell has to be empty. So two 1s in a row don't protect each other: blanks that add up to 2 are both 1.
+- Totals are blanked like any other cell when they're small. Otherwise one is blanked only if a small count can't be protected without it, or without another total. Among totals, each is worth the sum of its cells' values.
+- Between covers of equal value, the one with fewer cells wins. The same table always gets the same blanks.
+- The public frame leaves out the minimum.
+- A row or column labelled "Total", in any case, is refused. Subtotals under other names aren't noticed, and blanks aren't protected against them.
+- The last line of a stream needs no line ending.
+- An analyst can send 32 MiB ahead of reading the replies, or less if the server is short of memory. A connection that's silent or doesn't read for 60 seconds is closed.
+- A client that finds the server full gets an error frame, and its connection is closed.
+- At SIGTERM, tables that have fully arrived get about 20 seconds to be answered.
