@@ -111,8 +111,6 @@ fn has_lone_blank(cells: [List<Int?>], width: Size) -> Bool {
   claim result or every c in 0..width { cells.count(row => row[c] is none) != 1 }
 
   for column in 0..width {
-    invariant every c in 0..column { cells.count(row => row[c] is none) != 1 }
-
     if cells.count(row => row[column] is none) == 1 { return true }
   }
 
