@@ -15,7 +15,7 @@
 
 ## Other rules
 - A 0 is never blanked, since readers often know that a cell has to be empty. So two 1s in a row don't protect each other: blanks that add up to 2 are both 1.
-- Totals are blanked like any other cell when they're small. Otherwise one is blanked only if a small count can't be protected without it, or without another total. Among totals, each is worth the sum of its cells' values.
+- Totals are blanked like any other cell when they're small. Otherwise they are blanked only where other cells can't protect a small count. Among totals, each is worth the sum of its cells' values.
 - Between covers of equal value, the one with fewer cells wins. The same table always gets the same blanks.
 - The public frame leaves out the minimum.
 - A row or column labelled "Total", in any case, is refused. Subtotals under other names aren't noticed, and blanks aren't protected against them.
