@@ -32,10 +32,32 @@ test "the exposed blanks are the ones that a reader can solve" {
     numbers = samples.random_counts(edit rng, 4)
     counts = grid.with_totals(numbers, numbers[0].size)
     blanks = counts.cells().filter(cell => counts.at(cell) > 0 and rng.below(5) < 3)
-    var public = counts.rows.map(row => row.map(count => some(count)))
-    for cell in blanks { public[cell.row][cell.column] = none }
-
+    public = samples.with_blanks(counts, blanks)
     found = exposed(counts, blanks).map(cell => (Int(cell.row), Int(cell.column)))
     expect found == reader.solved_blanks(counts.rows, public)
+    expect found == reader.solved_by_mending(counts.rows, public)
   }
+}
+
+test "the exposed blanks are the ones that a reader can solve, in tables of up to 30 by 30" {
+  var rng = random.new(6), solved = 0, safe = 0
+  for _ in 0..300 {
+    numbers = samples.random_counts(edit rng, 30)
+    counts = grid.with_totals(numbers, numbers[0].size)
+    blanks = samples.random_walks(edit rng, counts)
+    found = exposed(counts, blanks).map(cell => (Int(cell.row), Int(cell.column)))
+    expect found == reader.solved_by_mending(counts.rows, samples.with_blanks(counts, blanks))
+    solved += found.size
+    safe += blanks.size - found.size
+  }
+
+  expect solved > 1000 and safe > 1000
+}
+
+test "the longest cycle that a table can hold is safe, until one of its cells is published" {
+  side = 223
+  numbers = List.filled_by(side, _ => List.filled(side, Count(7)))
+  ring = List.filled_by(2 * side, i => (Size(i / 2), Size((i + 1) / 2 % side)))
+  expect exposed_among(numbers, ring).is_empty()
+  expect exposed_among(numbers, ring[1..]).size == ring.size - 1
 }

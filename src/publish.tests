@@ -93,6 +93,28 @@ test "random tables keep the rules, and a reader can solve none of their blanks"
   }
 }
 
+test "in larger tables, a reader can solve no blank, and could if any further one were published" {
+  var rng = random.new(7), further = 0
+  for _ in 0..150 {
+    counts = samples.random_counts(edit rng, 16).map(row => row.map(count => {
+      if 0 < count < 5 and rng.below(4) > 0 { Count(5 * count) } else { count }
+    }))
+
+    truth = add_totals(counts)
+    Publication { public, internal } = publish(request_for(counts, 5))
+    expect reader.solved_by_mending(truth, public.cells).is_empty()
+    for blank in internal.blanks {
+      :protective(protection) = blank else continue
+      var cells = copy public.cells
+      cells[protection.row][protection.column] = truth[protection.row][protection.column]
+      expect reader.is_solved(truth, cells, protection.protects.row, protection.protects.column)
+      further += 1
+    }
+  }
+
+  expect further > 500
+}
+
 test "each blank has one reason, and only small counts are called small" {
   var rng = random.new(5)
   for _ in 0..500 {

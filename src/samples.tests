@@ -1,5 +1,6 @@
 // Random tables for tests.
 import random
+import ./grid { Cell, Grid }
 import ./request { Count }
 
 // A table of at most `side` rows and columns, with many ties, zeros and ones.
@@ -14,4 +15,31 @@ pub fn random_counts(edit rng: random.Rng, side: Size) -> List<List<Count>> {
   height = 1 + rng.below(side)
   width = 1 + rng.below(side)
   List.filled_by(height, _ => List.filled_by(width, _ => palette[rng.below(palette.size)]))
+}
+
+// Some nonzero cells, which lie along a few walks of any length. Most walks end where they began.
+// Cells that are chosen one by one seldom make long cycles, or cycles that are joined by a bridge.
+pub fn random_walks(edit rng: random.Rng, counts: Grid) -> List<Cell> {
+  var cells = Set<Cell>()
+  for _ in 0..1 + rng.below(4) {
+    start = Cell { row: rng.below(counts.height()), column: rng.below(counts.width) }
+    var at = copy start
+    cells.add(start)
+    for _ in 0..rng.below(counts.width + 1) {
+      at.column = rng.below(counts.width)
+      cells.add(at)
+      at.row = rng.below(counts.height())
+      cells.add(at)
+    }
+
+    if rng.below(8) > 0 { cells.add(Cell { row: at.row, column: start.column }) }
+  }
+
+  cells.keys().filter(cell => counts.at(cell) > 0).sorted_by(cell => (cell.row, cell.column))
+}
+
+pub fn with_blanks(counts: Grid, blanks: [Cell]) -> List<List<Int?>> {
+  var public = counts.rows.map(row => row.map(count => some(count)))
+  for cell in blanks { public[cell.row][cell.column] = none }
+  public
 }
