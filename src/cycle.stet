@@ -23,6 +23,8 @@ pub fn cheapest_cover(
   is_blank: [List<Bool>],
   target: Cell,
 ) -> List<Cell> {
+  claim every cell in result { counts.is_positive_at(cell) }
+
   (from, to) = rising_edge(counts, target)
   var best = cheapest_path(counts, values, is_blank, target, to, from)
     else panic("a count can always rise along with the totals that include it")
@@ -49,11 +51,17 @@ fn cheapest_path(
   start: Line,
   goal: Line,
 ) -> Route? {
+  claim if result is some(route) {
+    every cell in route.cells { counts.is_positive_at(cell) }
+  }
+
   var arrivals: List<Arrival?> = List.filled(line_count(counts), none)
   var frontier = Heap<(Loss, Line)>()
   arrivals[start] = Arrival { loss: Loss {}, previous: none }
   frontier.push((Loss {}, start), (a, b) => a < b)
   loop {
+    invariant crosses_no_zero(counts, arrivals)
+
     (loss, line) = try frontier.pop((a, b) => a < b)
     if line == goal {
       return Route { loss, cells: cells_on_way(counts, arrivals, goal) }
@@ -63,12 +71,24 @@ fn cheapest_path(
 
     (first, end) = crossing_lines(counts, line)
     for next in first..end {
+      invariant crosses_no_zero(counts, arrivals)
+
       cell = cell_between(counts, line, next)
       if cell == avoided or not can_cross(counts, cell, line) { continue }
       total = if is_blank[cell.row][cell.column] { loss } else { loss.plus(loss_of(values, cell)) }
       if arrivals[next] is some(known) and known.loss <= total { continue }
       arrivals[next] = Arrival { loss: total, previous: line }
       frontier.push((total, next), (a, b) => a < b)
+    }
+  }
+}
+
+spec fn crosses_no_zero(counts: Grid, arrivals: [Arrival?]) -> Bool {
+  every line, arrival in arrivals {
+    if arrival is some(known) and known.previous is some(previous) {
+      row = min(previous, line)
+      column = max(previous, line) - counts.rows.size
+      row < counts.rows.size and 0 <= column < counts.width and counts.rows[row][column] > 0
     }
   }
 }
@@ -89,6 +109,9 @@ fn cell_between(counts: Grid, a: Line, b: Line) -> Cell {
 }
 
 fn cells_on_way(counts: Grid, arrivals: [Arrival?], goal: Line) -> List<Cell> {
+  proved require crosses_no_zero(counts, arrivals)
+  claim every cell in result { counts.is_positive_at(cell) }
+
   var cells = List<Cell>(), line = goal
   while arrivals[line]?.previous is some(previous) {
     cells.push(cell_between(counts, previous, line))

@@ -11,8 +11,16 @@ pub fn Grid.height(self) -> Size { @rows.size }
 
 pub fn Grid.at(self, cell: Cell) -> Int { @rows[cell.row][cell.column] }
 
+pub spec fn Grid.has(self, cell: Cell) -> Bool { cell.row < @rows.size and cell.column < @width }
+
+pub spec fn Grid.is_positive_at(self, cell: Cell) -> Bool {
+  @has(cell) and @rows[cell.row][cell.column] > 0
+}
+
 // All the positions, in reading order.
 pub fn Grid.cells(self) -> List<Cell> {
+  claim every cell in result { @has(cell) }
+
   var cells = List<Cell>()
   for row in 0..@height() {
     for column in 0..@width { cells.push(Cell { row, column }) }

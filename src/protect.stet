@@ -8,17 +8,24 @@ import ./grid { Cell, Grid }
 
 // Returns each further blank, with a small count that could be worked out without it.
 pub fn further_blanks(counts: Grid, values: Grid, small: [Cell]) -> Map<Cell, Cell> {
+  claim every cell, protected in result { counts.is_positive_at(cell) and small.has(protected) }
+
   candidates = cover_each(counts, values, small)
   keep_needed(counts, small, candidates.sorted_by(cell => cycle.loss_of(values, cell)))
 }
 
 fn cover_each(counts: Grid, values: Grid, small: [Cell]) -> List<Cell> {
+  claim every cell in result { counts.is_positive_at(cell) }
+
   var blanks = copy small
   var is_blank = counts.rows.map(row => row.map(_ => false))
   for cell in small { is_blank[cell.row][cell.column] = true }
 
   // Each new cycle joins lines that no cycle joined before, so there are fewer rounds than lines.
   while exposed(counts, blanks).first() is some(target) {
+    invariant blanks.size >= small.size
+    invariant every i in small.size..blanks.size { counts.is_positive_at(blanks[i]) }
+
     cover = cycle.cheapest_cover(counts, values, is_blank, target)
     if cover.is_empty() { panic("an exposed blank isn't on a cycle yet") }
     for cell in cover { is_blank[cell.row][cell.column] = true }
@@ -32,6 +39,8 @@ fn cover_each(counts: Grid, values: Grid, small: [Cell]) -> List<Cell> {
 // that's needed stays needed when others are given back. And each one that's kept is safe itself,
 // since it's on the cycle that protects its small count.
 fn keep_needed(counts: Grid, small: [Cell], candidates: [Cell]) -> Map<Cell, Cell> {
+  claim every cell, protected in result { candidates.has(cell) and small.has(protected) }
+
   var needed = Map<Cell, Cell>()
   var blanks = small + candidates
   for at, candidate in reverse candidates {
@@ -48,6 +57,8 @@ fn keep_needed(counts: Grid, small: [Cell], candidates: [Cell]) -> Map<Cell, Cel
 
 // The small counts come first in `blanks`, so if any is exposed, the first exposed blank is one.
 fn first_exposed_small(counts: Grid, blanks: [Cell], small: [Cell]) -> Cell? {
+  claim if result is some(cell) { small.has(cell) }
+
   first = try exposed(counts, blanks).first()
   if small.has(first) { first } else { none }
 }

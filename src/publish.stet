@@ -40,6 +40,20 @@ pub fn publish(request: Request) -> Publication {
     }
   }
 
+  // A 0 is always published.
+  claim every r, row in result.public.cells {
+    every c, cell in row {
+      if cell is none { true_figure(request.counts, r, c) > 0 }
+    }
+  }
+
+  // A table with no small count comes back whole.
+  claim if not has_small_count(request) {
+    every row in result.public.cells {
+      every cell in row { cell is not none }
+    }
+  }
+
   // No row or column has exactly one blank. This holds because of the check below.
   claim every row in result.public.cells { row.count(cell => cell is none) != 1 }
   claim every c in 0..=request.columns.size {
@@ -50,6 +64,10 @@ pub fn publish(request: Request) -> Publication {
   values = grid.with_totals(request.values else request.counts, request.columns.size)
   small = counts.cells().filter(cell => is_small(counts.at(cell), request.minimum))
   further = protect.further_blanks(counts, values, small)
+  prove if small.size > 0 { has_small_count(request) } by {
+    prove is_small(true_figure(request.counts, small[0].row, small[0].column), request.minimum)
+  }
+
   cells = blanked(counts, request.minimum, further)
 
   // The search is tested and not proved, so nothing leaves on its word alone.
@@ -66,6 +84,12 @@ pub fn publish(request: Request) -> Publication {
   }
 
   Publication { public, internal: reasons.explain(request, small, further) }
+}
+
+spec fn has_small_count(request: Request) -> Bool {
+  any r in 0..=request.rows.size {
+    any c in 0..=request.columns.size { 0 < true_figure(request.counts, r, c) < request.minimum }
+  }
 }
 
 spec fn is_labelled(public: [Text], sent: [Label]) -> Bool {
