@@ -24,6 +24,7 @@ pub fn cheapest_cover(
   target: Cell,
 ) -> List<Cell> {
   claim every cell in result { counts.is_positive_at(cell) }
+  claim every cell in result { not is_marked(is_blank, cell) }
 
   (from, to) = rising_edge(counts, target)
   var best = cheapest_path(counts, values, is_blank, target, to, from)
@@ -35,6 +36,10 @@ pub fn cheapest_cover(
   }
 
   best.cells.filter(cell => not is_blank[cell.row][cell.column])
+}
+
+pub spec fn is_marked(marks: [List<Bool>], cell: Cell) -> Bool {
+  cell.row < marks.size and cell.column < marks[cell.row].size and marks[cell.row][cell.column]
 }
 
 data Route { loss: Loss, cells: List<Cell> }

@@ -20,10 +20,20 @@ pub spec fn Grid.is_positive_at(self, cell: Cell) -> Bool {
 // All the positions, in reading order.
 pub fn Grid.cells(self) -> List<Cell> {
   claim every cell in result { @has(cell) }
+  claim every cell: Cell { result.count_of(cell) == Int(@has(cell)) }
 
   var cells = List<Cell>()
   for row in 0..@height() {
-    for column in 0..@width { cells.push(Cell { row, column }) }
+    invariant every cell: Cell { cells.count_of(cell) == Int(@has(cell) and cell.row < row) }
+
+    for column in 0..@width {
+      invariant every cell: Cell {
+        cells.count_of(cell)
+          == Int(@has(cell) and (cell.row < row or (cell.row == row and cell.column < column)))
+      }
+
+      cells.push(Cell { row, column })
+    }
   }
 
   cells

@@ -2,37 +2,50 @@
 //
 // Finding the very cheapest choice is NP-hard. So this protects one count at a time, as cheaply as
 // it can given the blanks so far, and then gives back the cells that turned out not to be needed.
-import ./cycle
+import ./cycle { is_marked }
 import ./exposure { exposed }
 import ./grid { Cell, Grid }
 
 // Returns each further blank, with a small count that could be worked out without it.
 pub fn further_blanks(counts: Grid, values: Grid, small: [Cell]) -> Map<Cell, Cell> {
-  claim every cell, protected in result { counts.is_positive_at(cell) and small.has(protected) }
+  claim every cell, protected in result {
+    counts.is_positive_at(cell) and not small.has(cell) and small.has(protected)
+  }
 
   candidates = cover_each(counts, values, small)
   keep_needed(counts, small, candidates.sorted_by(cell => cycle.loss_of(values, cell)))
 }
 
 fn cover_each(counts: Grid, values: Grid, small: [Cell]) -> List<Cell> {
-  claim every cell in result { counts.is_positive_at(cell) }
+  claim every cell in result { counts.is_positive_at(cell) and not small.has(cell) }
 
   var blanks = copy small
   var is_blank = counts.rows.map(row => row.map(_ => false))
-  for cell in small { is_blank[cell.row][cell.column] = true }
+  mark_all(edit is_blank, small)
 
   // Each new cycle joins lines that no cycle joined before, so there are fewer rounds than lines.
   while exposed(counts, blanks).first() is some(target) {
     invariant blanks.size >= small.size
-    invariant every i in small.size..blanks.size { counts.is_positive_at(blanks[i]) }
+    invariant every cell in small { is_marked(is_blank, cell) }
+    invariant every i in small.size..blanks.size {
+      counts.is_positive_at(blanks[i]) and not small.has(blanks[i])
+    }
 
     cover = cycle.cheapest_cover(counts, values, is_blank, target)
     if cover.is_empty() { panic("an exposed blank isn't on a cycle yet") }
-    for cell in cover { is_blank[cell.row][cell.column] = true }
+    mark_all(edit is_blank, cover)
     blanks.extend(cover)
   }
 
   blanks.split_off(small.size)
+}
+
+fn mark_all(edit marks: List<List<Bool>>, cells: [Cell]) {
+  claim every cell: Cell {
+    is_marked(marks, cell) == (is_marked(old marks, cell) or cells.has(cell))
+  }
+
+  for cell in cells { marks[cell.row][cell.column] = true }
 }
 
 // Tries to do without each candidate, from the last to the first. One pass is enough, since a cell

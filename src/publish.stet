@@ -60,6 +60,23 @@ pub fn publish(request: Request) -> Publication {
     result.public.cells.count(row => row[c] is none) != 1
   }
 
+  // The reasons are for this table, and list its blanks once each, and no other cell.
+  claim result.internal.region == request.region and result.internal.title == request.title
+  claim result.internal.minimum == request.minimum
+  claim every cell: Cell {
+    result.internal.blanks.count(blank => blank.cell() == cell)
+      == Int(is_blank(result.public.cells, cell))
+  }
+
+  // A blank is called small just when it is, and any other names a small count that it protects.
+  claim every blank in result.internal.blanks {
+    match blank {
+      :small(cell) => has_small_count_at(request, cell)
+      :protective(protection) => not has_small_count_at(request, blank.cell())
+        and has_small_count_at(request, protection.protects)
+    }
+  }
+
   counts = grid.with_totals(request.counts, request.columns.size)
   values = grid.with_totals(request.values else request.counts, request.columns.size)
   small = counts.cells().filter(cell => is_small(counts.at(cell), request.minimum))
@@ -90,6 +107,18 @@ spec fn has_small_count(request: Request) -> Bool {
   any r in 0..=request.rows.size {
     any c in 0..=request.columns.size { 0 < true_figure(request.counts, r, c) < request.minimum }
   }
+}
+
+spec fn has_small_count_at(request: Request, cell: Cell) -> Bool {
+  cell.row <= request.rows.size
+    and cell.column <= request.columns.size
+    and 0 < true_figure(request.counts, cell.row, cell.column) < request.minimum
+}
+
+spec fn is_blank(cells: [List<Int?>], cell: Cell) -> Bool {
+  cell.row < cells.size
+    and cell.column < cells[cell.row].size
+    and cells[cell.row][cell.column] is none
 }
 
 spec fn is_labelled(public: [Text], sent: [Label]) -> Bool {

@@ -12,11 +12,51 @@ pub Blank is Json { tag = :member("reason") }
 // If this cell were published, the small count at `protects` could be worked out.
 pub data Protection { row: Size, column: Size, protects: Cell }
 
+pub spec fn Blank.cell(self) -> Cell {
+  match self {
+    :small(cell) => cell
+    :protective(protection) => Cell { row: protection.row, column: protection.column }
+  }
+}
+
 // Lists the small counts and then the further blanks, each in reading order.
 pub fn explain(request: Request, small: [Cell], further: Map<Cell, Cell>) -> Reasons {
+  claim result.region == request.region and result.title == request.title
+  claim result.minimum == request.minimum
+  claim every cell: Cell {
+    result.blanks.count(blank => blank.cell() == cell)
+      == small.count_of(cell) + Int(further.has(cell))
+  }
+
+  claim every blank in result.blanks {
+    match blank {
+      :small(cell) => small.has(cell)
+      :protective(protection) => further.get(blank.cell()) == protection.protects
+    }
+  }
+
   protections = further
     .map((cell, protects) => Protection { row: cell.row, column: cell.column, protects })
     .sorted_by(each => (each.row, each.column))
+  prove every cell: Cell {
+    further.entry_list().count(entry => entry.key == cell) == Int(further.has(cell))
+  }
+
+  prove every cell: Cell {
+    protections.count(each => each.row == cell.row and each.column == cell.column)
+      == Int(further.has(cell))
+  }
+
+  prove every cell: Cell {
+    protections.map(each => Blank.protective(each)).count(blank => blank.cell() == cell)
+      == Int(further.has(cell))
+  }
+
+  prove every cell: Cell {
+    small.map(each => Blank.small(each)).count(blank => blank.cell() == cell)
+      == small.count_of(cell)
+  }
+
   Reasons {
     region: request.region,
     title: request.title,
