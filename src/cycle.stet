@@ -1,6 +1,8 @@
 // Finds the cheapest way to protect one blank, which is a cycle through it in the graph that
 // exposure.stet describes.
-import ./exposure { Line, can_fall, line_count, rising_edge }
+import ./exposure {
+  Line, can_cross, can_fall, cell_between, crossing_lines, line_count, rising_edge,
+}
 import ./grid { Cell, Grid }
 
 // What readers lose. Fields are compared in order, so a total is only blanked as a last resort.
@@ -96,21 +98,6 @@ spec fn crosses_no_zero(counts: Grid, arrivals: [Arrival?]) -> Bool {
       row < counts.rows.size and 0 <= column < counts.width and counts.rows[row][column] > 0
     }
   }
-}
-
-// A 0 is never blanked. Readers often know that a cell has to be empty, so it would hide nothing.
-fn can_cross(counts: Grid, cell: Cell, from: Line) -> Bool {
-  count = counts.at(cell)
-  can_fall(count) or (count > 0 and rising_edge(counts, cell).0 == from)
-}
-
-// The range of the columns for a row, and of the rows for a column.
-fn crossing_lines(counts: Grid, line: Line) -> (Line, Line) {
-  if line < counts.height() { (counts.height(), line_count(counts)) } else { (0, counts.height()) }
-}
-
-fn cell_between(counts: Grid, a: Line, b: Line) -> Cell {
-  Cell { row: min(a, b), column: max(a, b) - counts.height() }
 }
 
 fn cells_on_way(counts: Grid, arrivals: [Arrival?], goal: Line) -> List<Cell> {

@@ -27,6 +27,21 @@ pub fn rising_edge(counts: Grid, cell: Cell) -> (Line, Line) {
 
 pub fn can_fall(count: Int) -> Bool { count > 1 }
 
+// A 0 is never blanked. Readers often know that a cell has to be empty, so it would hide nothing.
+pub fn can_cross(counts: Grid, cell: Cell, from: Line) -> Bool {
+  count = counts.at(cell)
+  can_fall(count) or (count > 0 and rising_edge(counts, cell).0 == from)
+}
+
+// The range of the columns for a row, and of the rows for a column.
+pub fn crossing_lines(counts: Grid, line: Line) -> (Line, Line) {
+  if line < counts.height() { (counts.height(), line_count(counts)) } else { (0, counts.height()) }
+}
+
+pub fn cell_between(counts: Grid, a: Line, b: Line) -> Cell {
+  Cell { row: min(a, b), column: max(a, b) - counts.height() }
+}
+
 // Returns the blanks that aren't on a cycle, in the order given. It takes linear time.
 pub fn exposed(counts: Grid, blanks: [Cell]) -> List<Cell> {
   var edges = List<(Int, Int)>()
