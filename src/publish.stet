@@ -1,10 +1,11 @@
 // Makes the table that may be published, and the reasons that go beside it.
 import json { Json }
-import ./exposure
+import ./drift
 import ./grid { Cell, Grid, true_figure }
 import ./protect
 import ./reasons { Reasons }
 import ./request { Label, Request, total_label }
+import ./secrecy
 
 // Every blank is a none, whatever its reason. The minimum is left out, since it would tell a reader
 // how small some of the blanks are.
@@ -89,8 +90,9 @@ pub fn publish(request: Request) -> Publication {
 
   // The search is tested and not proved, so nothing leaves on its word alone.
   if has_lone_blank(cells, counts.width) { panic("the search left a blank alone in its line") }
-  blanks = counts.cells().filter(cell => cells[cell.row][cell.column] is none)
-  if not exposure.exposed(counts, blanks).is_empty() { panic("the search left a blank exposed") }
+  if not secrecy.is_drift(drift.find(counts, cells), counts.rows, cells, counts.width) {
+    panic("the search left a blank exposed")
+  }
 
   public = PublicTable {
     region: request.region,
