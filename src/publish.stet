@@ -61,6 +61,10 @@ pub fn publish(request: Request) -> Publication {
     result.public.cells.count(row => row[c] is none) != 1
   }
 
+  // For each blank, two tables fit all that's published and have different counts there. This holds
+  // because of the check below too.
+  claim secrecy.keeps_every_secret(result.public.cells)
+
   // The reasons are for this table, and list its blanks once each, and no other cell.
   claim result.internal.region == request.region and result.internal.title == request.title
   claim result.internal.minimum == request.minimum
@@ -90,6 +94,11 @@ pub fn publish(request: Request) -> Publication {
 
   // The search is tested and not proved, so nothing leaves on its word alone.
   if has_lone_blank(cells, counts.width) { panic("the search left a blank alone in its line") }
+  proof secrecy.true_table_adds_up(request.counts, secrecy.Guess {
+    rows: counts.rows,
+    width: counts.width,
+  })
+
   if not secrecy.is_drift(drift.find(counts, cells), counts.rows, cells, counts.width) {
     panic("the search left a blank exposed")
   }
