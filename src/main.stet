@@ -13,6 +13,9 @@ data Options is cli.Cli {
   listen: net.Address,  // where analysts connect
 }
 
+// A table can only leave by way of `handle_connection`, whose claims say what it sends.
+claim never uses network.io except [listener.serve, talk.handle_connection, talk.send_goodbye]
+
 // The exit code is 2 for a bad option, and 1 for any other failure.
 fn main() {
   Options { listen: address } = cli.read<Options>("server")

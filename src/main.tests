@@ -43,6 +43,16 @@ test "a table comes back ready to publish, and its reasons follow in a frame of 
   with_server(() => { expect send("a", sent + "\r\n") == [public, internal] })
 }
 
+test "tables whose blanks have opposite reasons get the same public frame" with scenarios {
+  names = `{"region":"Elk","rows":["a","b"],"columns":["c","d"],`
+  with_server(() => {
+    first = send("a", names + `"minimum":5,"counts":[[2,8],[8,2]]}` + "\n")
+    second = send("a", names + `"minimum":3,"counts":[[8,2],[2,8]],"values":[[1,2],[3,4]]}` + "\n")
+    expect first[0].ends_with(`"cells":[[null,null,10],[null,null,10],[10,10,20]]}`)
+    expect first[0] == second[0] and first[1] != second[1]
+  })
+}
+
 test "tables come back in order, however the stream is split" with scenarios {
   stream = one_count("Elk", 9) + one_count("Fox", 5) + one_count("Owl", 0)
   cut = each(0, 30, 100)

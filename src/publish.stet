@@ -147,7 +147,12 @@ pub proof fn reasons_never_show(a: Request, b: Request) {
   }
 }
 
-spec fn look_alike(a: Request, public_a: PublicTable, b: Request, public_b: PublicTable) -> Bool {
+pub spec fn look_alike(
+  a: Request,
+  public_a: PublicTable,
+  b: Request,
+  public_b: PublicTable,
+) -> Bool {
   every r in 0..=a.rows.size {
     every c in 0..=a.columns.size {
       match (public_a.cells[r][c], public_b.cells[r][c]) {

@@ -32,11 +32,47 @@ fn Frame.line(self) -> Text { "{json.encode(self)}\n" }
 fn error_line(message: Str) -> Text { Frame.error(Refusal { message }).line() }
 
 fn answer(request: Request) -> Text {
+  // The reply is two lines, which any JSON reader takes for the public table and for its reasons.
+  claim result.parts('\n').size == 3 and result.parts('\n')[2].is_empty()
+  claim if publish.publish(request) returns made {
+    json.spells(result.parts('\n')[0], Frame.public(made.public))
+      and json.spells(result.parts('\n')[1], Frame.internal(made.internal))
+  }
+
   Publication { public, internal } = publish.publish(request)
   Frame.public(public).line() + Frame.internal(internal).line()
 }
 
+// Where `publish.reasons_never_show` finds two tables alike, their public frames have the same
+// bytes.
+pub proof fn reasons_never_show_in_a_frame(a: Request, b: Request) {
+  require a.region == b.region, a.title == b.title, a.rows == b.rows, a.columns == b.columns
+  claim if answer(a) returns first and answer(b) returns second {
+    if publish.publish(a) returns made_a
+        and publish.publish(b) returns made_b
+        and publish.look_alike(a, made_a.public, b, made_b.public) {
+      first.parts('\n')[0] == second.parts('\n')[0]
+    }
+  }
+
+  publish.reasons_never_show(a, b)
+}
+
 pub fn handle_connection(edit connection: listener.Connection) {
+  // All that's sent is the answer to the table that was last read, or a refusal.
+  claim before listener.Connection.send_while_reading(_, sent, _) {
+    (last json.decode_strict<Request>(_) returned request
+        and any answer(asked) returned frames { asked == request and sent == frames })
+      or (last error_line(_) returned refusal and sent == refusal)
+  }
+
+  claim never uses network.io except [
+    listener.Connection.read_line,
+    listener.Connection.read_some,
+    listener.Connection.reserve_memory,
+    listener.Connection.send_while_reading,
+  ]
+
   loop {
     connection.mark_idle()  // A shutdown doesn't wait for a connection that is between tables.
     line = read_frame(edit connection)
