@@ -113,6 +113,15 @@ test "analysts who send at once each get their own table" with scenarios {
   })
 }
 
+test "no count is logged, whether its table is answered or refused" with scenarios {
+  with_server(() => {
+    since = checkpoint()
+    _ = send("a", one_count("Elk", 7654321) + one_count("Fox", -7654321) + "[7654321\n")
+    send_sigterm()
+    expect since.places_reached("7654321").is_empty()
+  })
+}
+
 test "a shutdown doesn't wait for an idle analyst" with scenarios {
   with_server(() => {
     expect send("a", one_count("Elk", 7)) == unblanked("Elk", 7)

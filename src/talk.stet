@@ -59,11 +59,13 @@ pub proof fn reasons_never_show_in_a_frame(a: Request, b: Request) {
 }
 
 pub fn handle_connection(edit connection: listener.Connection) {
-  // All that's sent is the answer to the table that was last read, or a refusal.
+  // All that's sent is the answer to the table that was last read, or a refusal if it wasn't valid.
   claim before listener.Connection.send_while_reading(_, sent, _) {
     (last json.decode_strict<Request>(_) returned request
         and any answer(asked) returned frames { asked == request and sent == frames })
-      or (last error_line(_) returned refusal and sent == refusal)
+      or (not (last json.decode_strict<Request>(_) returned _)
+        and last error_line(_) returned refusal
+        and sent == refusal)
   }
 
   claim never uses network.io except [
