@@ -1,6 +1,6 @@
 // These tests run the real main on a simulated network and clock.
 import tasks
-import server/scenarios { checkpoint, send_sigterm, write_bytes }
+import server/scenarios { checkpoint, send_sigterm, wait, write_bytes }
 
 fn with_server(scenario: fn()) {
   scenarios.run(main, settings: ["--listen", "127.0.0.1:8090"], scenario)
@@ -110,6 +110,68 @@ test "analysts who send at once each get their own table" with scenarios {
     })
 
     for i, reply in replies { expect reply == unblanked("Town {i}", 10 + i) }
+  })
+}
+
+// Listens for a moment, without sending anything.
+fn is_closed(connection: Str) -> Bool { write_bytes(connection, "", 100ms).is_closed() }
+
+test "a connection is closed after 60 seconds of silence, and no sooner" with scenarios {
+  // It's silent from the start, in the middle of a table, or after one.
+  sent = each("", one_count("Elk", 7)[..30], one_count("Elk", 7))
+  with_server(() => {
+    _ = write_bytes("a", sent, 100ms)
+    wait(59s)
+    expect not is_closed("a")
+    wait(2s)
+    expect is_closed("a")
+  })
+}
+
+test "a connection stays open for as long as the analyst keeps sending" with scenarios {
+  stream = one_count("Elk", 7) + one_count("Fox", 8)
+  with_server(() => {
+    var frames = List<Text>()
+    for piece in stream.bytes.chunks(40) {
+      wait(58s)
+      frames.extend(send("a", piece.utf8_lossy()))
+    }
+
+    expect frames == unblanked("Elk", 7) + unblanked("Fox", 8)
+  })
+}
+
+// Sends a table whose reply is more than the network will hold, and reads none of that.
+fn send_without_reading(connection: Str) {
+  ones = List.filled(1000, "1").join(",")
+  columns = List.filled(1000, `"b"`).join(",")
+  table = `{"region":"Elk","minimum":5,"rows":["a"],"columns":[`
+    + columns
+    + `],"counts":[[`
+    + ones
+    + "]]}\n"
+  _ = scenarios.write_bytes_until(connection, table, 0s, _ => true)
+}
+
+test "an analyst who doesn't read for 60 seconds is dropped, and no sooner" with scenarios {
+  (pause, is_dropped) = each((59s, false), (61s, true))
+  with_server(() => {
+    send_without_reading("a")
+    wait(pause)
+    reply = write_bytes("a", "", 1s)
+    expect reply.is_closed() == is_dropped
+    expect (reply.bytes().count(byte => byte == '\n') == 2) != is_dropped
+  })
+}
+
+test "a shutdown waits about 20 seconds for an analyst who doesn't read" with scenarios {
+  with_server(() => {
+    send_without_reading("a")
+    wait(1s)
+    since = checkpoint()
+    send_sigterm()
+    expect since.exit_codes() == [0]
+    expect 19_000 <= checkpoint().at - since.at <= 20_000
   })
 }
 
