@@ -21,5 +21,5 @@
 - A row or column labelled "Total", in any case, is refused. Subtotals under other names aren't noticed, and blanks aren't protected against them.
 - The last line of a stream needs no line ending.
 - An analyst can send 32 MiB ahead of reading the replies, or less if the server is short of memory. A connection that's silent or doesn't read for 60 seconds is closed.
-- A client that finds the server full gets an error frame, and its connection is closed.
+- A client that finds the server full gets an error frame, and its connection is closed. A client that's slow to send its first table can lose its place to a newcomer in the same way, usually after 5 seconds.
 - At SIGTERM, tables that have fully arrived get about 20 seconds to be answered.

@@ -1,15 +1,20 @@
 #!/usr/bin/env python3
 """Runs the built server, for what a simulation can't show: real sockets, the largest tables, long
-streams and a shutdown in the middle of work."""
+streams, a full server and a shutdown in the middle of work."""
 import json
 import os
 import random
+import resource
 import socket
 import subprocess
+import time
 from concurrent.futures import ThreadPoolExecutor
+from contextlib import contextmanager
 
 PORT = int(os.environ["PORT"])
 MINIMUM = 5
+FULL = {"frame": "error", "message": "the server is full, so try again later"}
+FEW_FILES = 128  # The server takes only as many connections as its limit on files allows.
 rng = random.Random(1)
 
 
@@ -27,9 +32,13 @@ def lines(tables):
     return "".join(json.dumps(each) + "\n" for each in tables).encode()
 
 
+def connect():
+    return socket.create_connection(("127.0.0.1", PORT), timeout=100)
+
+
 def send(data):
     """Sends all the data, and closes the sending side, without reading anything."""
-    connection = socket.create_connection(("127.0.0.1", PORT), timeout=100)
+    connection = connect()
     connection.sendall(data)
     connection.shutdown(socket.SHUT_WR)
     return connection
@@ -123,20 +132,74 @@ def test_slow_table_holds_nobody_up_and_outlasts_a_shutdown(server):
     assert server.wait(30) == 0
 
 
-def main():
+def ask(connection):
+    """Sends a table on a connection that stays open. Returns false if the server was full."""
+    sent = small_table()
+    connection.sendall(lines([sent]))
+    with connection.makefile("rb") as stream:
+        first = json.loads(stream.readline())
+        if first == FULL:
+            assert stream.read() == b""
+            return False
+        check([sent], [first, json.loads(stream.readline())])
+        return True
+
+
+def leave(connection):
+    connection.shutdown(socket.SHUT_WR)
+    assert frames(connection) == []
+
+
+def test_full_server():
+    analysts = []
+    while ask(connection := connect()):
+        analysts.append(connection)
+        assert len(analysts) < FEW_FILES
+    assert len(analysts) > 1
+
+    # A newcomer gets the frame even while it's sending a lot.
+    assert frames(send(lines([small_table()] * 5000))) == [FULL]
+
+    # A place that's given up goes to the next client, who loses it by sending nothing for 5 seconds.
+    leave(analysts.pop())
+    silent = connect()
+    time.sleep(6)
+    analysts.append(connect())
+    assert ask(analysts[-1])
+    assert frames(silent) == [FULL]
+
+    # Those who have sent a table keep their places, though they've been silent for as long.
+    assert not ask(connect())
+    assert all(ask(connection) for connection in analysts)
+
+
+@contextmanager
+def running_server(max_files=None):
+    def limit_files():
+        if max_files:
+            resource.setrlimit(resource.RLIMIT_NOFILE, (max_files, max_files))
+
     command = [os.environ["PROGRAM"], "--listen", f"127.0.0.1:{PORT}"]
-    server = subprocess.Popen(command, stdout=subprocess.PIPE)
+    server = subprocess.Popen(command, stdout=subprocess.PIPE, preexec_fn=limit_files)
     try:
         assert server.stdout.readline().startswith(b"listening on")
+        yield server
+    finally:
+        server.kill()
+        server.wait()
+
+
+def main():
+    with running_server() as server:
         test_largest_tables()
         test_over_the_limits()
         test_long_stream_sent_before_any_reading()
         test_last_line_without_an_ending()
         test_many_analysts()
         test_slow_table_holds_nobody_up_and_outlasts_a_shutdown(server)
-    finally:
-        server.kill()
-        server.wait()
+
+    with running_server(max_files=FEW_FILES):
+        test_full_server()
 
 
 main()
