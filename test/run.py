@@ -59,9 +59,15 @@ def check(tables, replies):
         assert [len(row) for row in cells] == [len(row) for row in truth]
         for row, true_row in zip(cells, truth):
             for cell, count in zip(row, true_row):
-                assert cell is None or (cell == count and not 0 < count < MINIMUM)
+                assert count > 0 if cell is None else cell == count and not 0 < count < MINIMUM
         assert all(line.count(None) != 1 for line in cells + list(zip(*cells)))
-        assert len(internal["blanks"]) == sum(row.count(None) for row in cells)
+        reasons = [(blank["row"], blank["column"], blank["reason"]) for blank in internal["blanks"]]
+        assert sorted(reasons) == [
+            (r, c, "small" if truth[r][c] < MINIMUM else "protective")
+            for r, row in enumerate(cells)
+            for c, cell in enumerate(row)
+            if cell is None
+        ]
 
 
 def round_trip(tables):
@@ -84,6 +90,13 @@ def test_largest_tables():
     round_trip([largest])
 
 
+def test_large_tables_that_are_mostly_zeros():
+    """Their blanks make long cycles, and many of their totals are small."""
+    for height, width, zeros in [(223, 223, 400), (223, 223, 100), (1000, 50, 60), (50, 1000, 60)]:
+        counts = [0] * zeros + [1, 1, 3, 9]
+        round_trip([table(height, width, lambda: rng.choice(counts))])
+
+
 def test_over_the_limits():
     [refusal] = frames(send(lines([table(1000, 51, lambda: 7)])))
     assert "at most 50000 counts" in refusal["message"]
@@ -96,7 +109,8 @@ def test_over_the_limits():
 
 
 def test_long_stream_sent_before_any_reading():
-    tables = [small_table(f"{i:0500}") for i in range(20_000)]
+    tables = [small_table(f"{i:0500}") for i in range(41_000)]
+    assert 31 << 20 < len(lines(tables)) <= 32 << 20
     round_trip(tables)
 
 
@@ -115,7 +129,7 @@ def test_many_analysts():
 
 
 def test_slow_table_holds_nobody_up_and_outlasts_a_shutdown(server):
-    slow = [slowest_table()]
+    slow = [slowest_table(), small_table(), small_table()]
     connection = send(lines(slow))
     for _ in range(20):
         round_trip([small_table()])
@@ -192,6 +206,7 @@ def running_server(max_files=None):
 def main():
     with running_server() as server:
         test_largest_tables()
+        test_large_tables_that_are_mostly_zeros()
         test_over_the_limits()
         test_long_stream_sent_before_any_reading()
         test_last_line_without_an_ending()
