@@ -30,3 +30,15 @@ test "a cell that a later cycle makes needless is given back" {
   expect Set.of(further_blanks(counts, counts, small).keys())
     == Set.of([Cell { row: 0, column: 2 }, Cell { row: 2, column: 0 }])
 }
+
+test "when either of two cells can be given back, readers get the one that's worth more" {
+  // The bottom row's 6s are both taken, but it only needs one of them.
+  counts = grid.with_totals([[2, 2, 2], [7, 2, 5], [6, 6, 2]], 3)
+  values = grid.with_totals([[4, 9, 4], [7, 8, 8], [6, 5, 4]], 3)
+  small = counts.cells().filter(cell => counts.at(cell) == 2)
+  (dearer, cheaper) = (Cell { row: 2, column: 0 }, Cell { row: 2, column: 1 })
+  taken = cover_each(counts, values, small)
+  expect taken.has(dearer) and taken.has(cheaper)
+  further = further_blanks(counts, values, small)
+  expect further.has(cheaper) and not further.has(dearer)
+}

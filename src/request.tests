@@ -1,0 +1,38 @@
+fn list_of(size: Size, item: Str) -> Text { "[" + List.filled(size, copy item).join(",") + "]" }
+
+// Whether a table is accepted, if it has this name in every place that takes one.
+fn is_accepted(
+  height: Size = 1,
+  width: Size = 1,
+  name: Str = "a",
+  minimum: Int = 5,
+  count: Int = 7,
+) -> Bool {
+  quoted = json.quote(name)
+  line = `{"region":`
+    + quoted
+    + `,"title":`
+    + quoted
+    + `,"minimum":`
+    + "{minimum}"
+    + `,"rows":`
+    + list_of(height, quoted)
+    + `,"columns":`
+    + list_of(width, quoted)
+    + `,"counts":`
+    + list_of(height, list_of(width, "{count}"))
+    + "}"
+  _ = json.decode_strict<Request>(line) catch _ { return false }
+  true
+}
+
+test "a table is accepted at each limit, and refused just past it" {
+  expect is_accepted(height: 1000) and not is_accepted(height: 1001)
+  expect is_accepted(width: 1000) and not is_accepted(width: 1001)
+  expect is_accepted(height: 200, width: 250) and not is_accepted(height: 63, width: 794)
+  expect is_accepted(name: "é".repeat(250)) and not is_accepted(name: "é".repeat(250) + "e")
+  expect is_accepted(minimum: 1) and not is_accepted(minimum: 0)
+  expect is_accepted(minimum: 1_000_000_000) and not is_accepted(minimum: 1_000_000_001)
+  expect is_accepted(count: 0) and not is_accepted(count: -1)
+  expect is_accepted(count: 1_000_000_000) and not is_accepted(count: 1_000_000_001)
+}
