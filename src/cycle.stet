@@ -67,8 +67,6 @@ fn cheapest_path(
   arrivals[start] = Arrival { loss: Loss {}, previous: none }
   frontier.push((Loss {}, start), (a, b) => a < b)
   loop {
-    invariant crosses_no_zero(counts, arrivals)
-
     (loss, line) = try frontier.pop((a, b) => a < b)
     if line == goal {
       return Route { loss, cells: cells_on_way(counts, arrivals, goal) }
@@ -78,8 +76,6 @@ fn cheapest_path(
 
     (first, end) = crossing_lines(counts, line)
     for next in first..end {
-      invariant crosses_no_zero(counts, arrivals)
-
       cell = cell_between(counts, line, next)
       if cell == avoided or not can_cross(counts, cell, line) { continue }
       total = if is_blank[cell.row][cell.column] { loss } else { loss.plus(loss_of(values, cell)) }

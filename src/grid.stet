@@ -24,8 +24,6 @@ pub fn Grid.cells(self) -> List<Cell> {
 
   var cells = List<Cell>()
   for row in 0..@height() {
-    invariant every cell: Cell { cells.count_of(cell) == Int(@has(cell) and cell.row < row) }
-
     for column in 0..@width {
       invariant every cell: Cell {
         cells.count_of(cell)

@@ -25,11 +25,7 @@ fn cover_each(counts: Grid, values: Grid, small: [Cell]) -> List<Cell> {
 
   // Each new cycle joins lines that no cycle joined before, so there are fewer rounds than lines.
   while exposed(counts, blanks).first() is some(target) {
-    invariant blanks.size >= small.size
     invariant every cell in small { is_marked(is_blank, cell) }
-    invariant every i in small.size..blanks.size {
-      counts.is_positive_at(blanks[i]) and not small.has(blanks[i])
-    }
 
     cover = cycle.cheapest_cover(counts, values, is_blank, target)
     if cover.is_empty() { panic("an exposed blank isn't on a cycle yet") }

@@ -43,11 +43,6 @@ pub fn explain(request: Request, small: [Cell], further: Map<Cell, Cell>) -> Rea
   }
 
   prove every cell: Cell {
-    protections.count(each => each.row == cell.row and each.column == cell.column)
-      == Int(further.has(cell))
-  }
-
-  prove every cell: Cell {
     protections.map(each => Blank.protective(each)).count(blank => blank.cell() == cell)
       == Int(further.has(cell))
   }

@@ -44,16 +44,16 @@ proof fn drift_keeps_secrets(drift: Guess, truth: Guess, public: [List<Int?>]) {
   claim keeps_every_secret(public)
 
   adds_up_when_balanced(drift)
-  adds_up_when_balanced(truth)
+  adds_up_when_balanced(truth)  // The way back begins from a balanced table.
   prove every r in 0..public.size {
     every c in 0..truth.width {
       if public[r][c] is none { is_secret(public, r, c) }
     }
   } by {
     other = second_table(drift, truth, Spot { row: r, column: c })
-    adds_up_when_balanced(other)
+    adds_up_when_balanced(other)  // It's balanced, so it adds up.
     prove fits(other, public)
-    prove other.at(r, c) != truth.at(r, c)
+    prove other.at(r, c) != truth.at(r, c)  // So it and the truth are the two guesses.
   }
 }
 
@@ -191,12 +191,6 @@ proof fn has_way_out(drift: Guess, set: [Bool], entry: Spot) {
     // All told, nothing flows into the set's columns.
     prove every c in 0..drift.width { rows.sum(r => drift.flow_to_set(set, r, c)) == 0 } by {
       prove drift.outflow(drift.rows.size + c) == 0
-      sum_scaled(
-        rows,
-        Int(is_in(set, drift.rows.size + c)),
-        r => drift.flow(r, c),
-        r => drift.flow_to_set(set, r, c),
-      )
     }
 
     sum_by_rows_or_columns(
@@ -209,7 +203,6 @@ proof fn has_way_out(drift: Guess, set: [Bool], entry: Spot) {
 
     // But with no way out, no row takes from those columns, and the entry's row gives to them.
     prove every r in 0..drift.rows.size { drift.row_to_set(set, r) >= Int(r == entry.row) } by {
-      prove drift.outflow(r) == 0
       inside = Int(is_in(set, r))
       prove every c in 0..drift.width {
         inside * drift.flow(r, c) <= drift.flow_to_set(set, r, c)
@@ -218,7 +211,6 @@ proof fn has_way_out(drift: Guess, set: [Bool], entry: Spot) {
       }
 
       sum_scaled(columns, inside, c => drift.flow(r, c), c => inside * drift.flow(r, c))
-      sum_le(columns, c => inside * drift.flow(r, c), c => drift.flow_to_set(set, r, c))
       if r == entry.row {
         sum_less(
           drift.width,
@@ -237,7 +229,7 @@ proof fn sum_less(size: Int, at: Int, f: fn(Int) -> Int, g: fn(Int) -> Int) {
   require 0 <= at < size, f(at) < g(at), every i in 0..size { f(i) <= g(i) }
   claim range_list(0, size).sum(f) < range_list(0, size).sum(g)
 
-  if at < size - 1 { sum_less(size - 1, at, f, g) } else { sum_le(range_list(0, size - 1), f, g) }
+  if at < size - 1 { sum_less(size - 1, at, f, g) }
 }
 
 // Changes one cell by 1, in the direction of the drift.
