@@ -34,17 +34,26 @@ A name or a label has 1 to 500 bytes, and a line at most 4 MiB. A table that isn
 An ordinary table takes under a millisecond. The slowest that we found, 50,000 ones, takes about 5 seconds, and doesn't hold up other analysts.
 
 ## What's proved, checked and tested
-**Proved,** of the public table that's made for any valid request:
+**Proved,** of every table that's answered:
 - No nonzero count below the minimum is published, even as a total.
 - Every published figure is the analyst's own or the true total, in its place and under its labels.
-- It doesn't show a blank's reason. Two tables with the same names, the same cells blank and the same figures elsewhere are published alike, whatever their hidden counts, minimums and values.
+- A 0 is always published, and a table with no small count or small total comes back whole.
+- The public frame doesn't show a blank's reason. Two tables with the same names, the same cells blank and the same figures elsewhere get the same public frame, to the byte, whatever their hidden counts, minimums and values.
+- The internal frame lists each of the public table's blanks once, and no other cell. It calls a blank `small` just when it is, and `protects` always points to a small count.
+- The answer is two lines of JSON, which hold the public table and then its reasons. A connection is sent only the answer to the table that was last read from it, an error frame if that wasn't valid, or a parting error frame.
 
-**Checked on every table.** If a check failed, the connection would end and that table wouldn't be sent.
-- No row or column has exactly one blank, counting its total. This check is proved to miss none.
-- No blank's exact count follows from the totals, even across several rows and columns, for a reader who knows that blanks aren't 0. This check is only tested, against a reader who tries other tables by brute force.
+**Checked on every table,** by checks that are proved to miss nothing. If one failed, the connection would end and that table wouldn't be sent.
+- No row or column has exactly one blank, counting its total.
+- No blank's exact count follows from the totals, even across several rows and columns. For each blank, there are two tables of whole numbers that add up, have every published figure and at least 1 in every blank, and differ in that one. This check doesn't rely on the search that chooses the blanks.
+
+**Where the proofs stop:**
+- They begin once a line has been read as a table, and end when the reply is handed to the connection. They trust Stet's JSON and server libraries.
+- They don't say that a valid table is answered at all, or that its blanks are few. If a table has a small count, blanking all but its zeros would satisfy them.
+- The two tables needn't have the same small cells, keep to the limit on a count, or be ones for which this server would choose these blanks. A reader who reasons about those things may learn more, including why a cell is blank (NOTES.md).
 
 **Only tested:**
-- The search for further blanks passes those checks, blanks no 0, and blanks nothing that could be given back.
-- Each small count gets the cheapest cover, given the blanks before it. The table as a whole may not be the cheapest possible.
-- The internal frame gives the right reason for each blank.
-- Reading and writing frames, refusals, analysts who send at once, the largest sizes and shutdown.
+- Valid tables pass both checks, and so are answered, up to the largest size.
+- Every further blank is needed: without it, the count at `protects` could be worked out. That's tested against a reader who tries other tables and shares no code with the server, on tables of up to 16 by 16. The search's own idea of what can be worked out is compared with that reader up to 30 by 30.
+- Each small count gets the cheapest cover, given the blanks before it, and the most valuable needless blank is given back first. The table as a whole may not be the cheapest possible.
+- Splitting the stream into lines, which tables are refused, and that no count is logged.
+- Analysts who send at once, a full server, the 60-second limits, sending 32 MiB ahead, and shutdown.
