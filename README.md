@@ -40,7 +40,7 @@ An ordinary table takes under a millisecond. The slowest that we found, 50,000 o
 - A 0 is always published, and a table with no small count or small total comes back whole.
 - The public frame doesn't show a blank's reason. Two tables with the same names, the same cells blank and the same figures elsewhere get the same public frame, to the byte, whatever their hidden counts, minimums and values.
 - The internal frame lists each of the public table's blanks once, and no other cell. It calls a blank `small` just when it is, and `protects` always points to a small count.
-- The answer is two lines of JSON, which hold the public table and then its reasons. A connection is sent only the answer to the table that was last read from it, an error frame if that wasn't valid, or a parting error frame.
+- The answer is two lines of JSON, which hold the public table and then its reasons. Until it's being closed, a connection is sent only the answer to the table that was last read from it, or an error frame if that wasn't valid.
 
 **Checked on every table,** by checks that are proved to miss nothing. If one failed, the connection would end and that table wouldn't be sent.
 - No row or column has exactly one blank, counting its total.
@@ -55,5 +55,5 @@ An ordinary table takes under a millisecond. The slowest that we found, 50,000 o
 - Valid tables pass both checks, and so are answered, up to the largest size.
 - Every further blank is needed: without it, the count at `protects` could be worked out. That's tested against a reader who tries other tables and shares no code with the server, on tables of up to 16 by 16. The search's own idea of what can be worked out is compared with that reader up to 30 by 30.
 - Each small count gets the cheapest cover, given the blanks before it, and the most valuable needless blank is given back first. The table as a whole may not be the cheapest possible.
-- Splitting the stream into lines, which tables are refused, and that no count is logged.
+- Splitting the stream into lines, which tables are refused, the error frame that's sent as a connection is closed, and that no count is logged.
 - Analysts who send at once, a full server, the 60-second limits, sending 32 MiB ahead, and shutdown.

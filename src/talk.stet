@@ -29,7 +29,12 @@ Frame is Json { tag = :member("frame") }
 
 fn Frame.line(self) -> Text { "{json.encode(self)}\n" }
 
-fn error_line(message: Str) -> Text { Frame.error(Refusal { message }).line() }
+fn error_line(message: Str) -> Text {
+  claim result.parts('\n').size == 2 and result.parts('\n')[1].is_empty()
+  claim json.spells(result.parts('\n')[0], Frame.error(Refusal { message }))
+
+  Frame.error(Refusal { message }).line()
+}
 
 fn answer(request: Request) -> Text {
   // The reply is two lines, which any JSON reader takes for the public table and for its reasons.
