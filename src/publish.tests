@@ -51,6 +51,12 @@ test "a small total is blanked, and can't be added up from its row" {
     == "x 0 x | x 6 x | 20 30 50 | 31 36 67"
 }
 
+test "a total is published if other cells can do its job" {
+  // The 2s need the total of 32, and no other. The 1 can hide in the square with the 9.
+  expect picture(request_for([[0, 0, 2], [30, 0, 2], [0, 30, 9], [0, 30, 1]], 5))
+    == "0 0 x x | 30 0 x x | 0 x x 39 | 0 x x 31 | 30 60 14 104"
+}
+
 test "zeros and counts at the minimum are published" {
   expect picture(request_for([[0, 5], [0, 0]], 5)) == "0 5 5 | 0 0 0 | 0 5 5"
   expect picture(request_for([[1, 1]], 1)) == "1 1 2 | 1 1 2"
