@@ -1,5 +1,6 @@
 import random
 import ./reader
+import ./reasons { Protection }
 import ./request { Count, Label, Minimum }
 import ./samples
 
@@ -119,6 +120,41 @@ test "in larger tables, a reader can solve no blank, and could if any further on
   }
 
   expect further > 500
+}
+
+// The table with one total put back, and with every nonzero cell that isn't a total blanked.
+fn with_total_traded(truth: [List<Int>], cells: [List<Int?>], total: Cell) -> List<List<Int?>> {
+  var traded = copy cells
+  traded[total.row][total.column] = truth[total.row][total.column]
+  for row in 0..truth.size - 1 {
+    for column in 0..truth[row].size - 1 {
+      if truth[row][column] > 0 { traded[row][column] = none }
+    }
+  }
+
+  traded
+}
+
+test "no number of other cells could stand in for a total that's blanked" {
+  var rng = random.new(9), totals = 0
+  for _ in 0..3000 {
+    // Totals are mostly needed where a line has few cells that aren't 0.
+    sparseness = 2 + rng.below(4)
+    counts = samples.random_counts(edit rng, 12)
+      .map(row => row.map(count => if rng.below(sparseness) == 0 { count } else { Count(0) }))
+    truth = add_totals(counts)
+    Publication { public, internal } = publish(request_for(counts, 5))
+    small = internal.blanks.filter_map(blank => if blank is :small(cell) { cell } else { none })
+    for blank in internal.blanks {
+      :protective(Protection { row, column, .. }) = blank else continue
+      if row < counts.size and column < counts[0].size { continue }
+      traded = with_total_traded(truth, public.cells, Cell { row, column })
+      expect small.any(cell => reader.is_solved(truth, traded, cell.row, cell.column))
+      totals += 1
+    }
+  }
+
+  expect totals > 1000
 }
 
 test "each blank has one reason, and only small counts are called small" {
