@@ -146,6 +146,22 @@ def test_slow_table_holds_nobody_up_and_outlasts_a_shutdown(server):
     assert server.wait(30) == 0
 
 
+def test_many_slow_tables_hold_nobody_up():
+    """They all come from one address, as they would through an office's gateway."""
+    slow = lines([slowest_table()])
+    crowd = [send(slow) for _ in range(100)]
+
+    # Taking turns with the crowd takes a moment, and waiting behind it takes about a minute.
+    for height, width in [(6, 5), (30, 30), (100, 50)] * 5:
+        time.sleep(0.2)
+        start = time.monotonic()
+        round_trip([table(height, width, lambda: rng.randrange(100))])
+        assert time.monotonic() - start < 10, "an ordinary table waited for the slow ones"
+
+    for connection in crowd:
+        connection.close()
+
+
 def ask(connection):
     """Sends a table on a connection that stays open. Returns false if the server was full."""
     sent = small_table()
@@ -212,6 +228,9 @@ def main():
         test_last_line_without_an_ending()
         test_many_analysts()
         test_slow_table_holds_nobody_up_and_outlasts_a_shutdown(server)
+
+    with running_server():
+        test_many_slow_tables_hold_nobody_up()
 
     with running_server(max_files=FEW_FILES):
         test_full_server()
