@@ -151,12 +151,19 @@ def test_many_slow_tables_hold_nobody_up():
     slow = lines([slowest_table()])
     crowd = [send(slow) for _ in range(100)]
 
-    # Taking turns with the crowd takes a moment, and waiting behind it takes about a minute.
-    for height, width in [(6, 5), (30, 30), (100, 50)] * 5:
-        time.sleep(0.2)
+    def time_answer(delay, sent):
+        time.sleep(delay)
         start = time.monotonic()
-        round_trip([table(height, width, lambda: rng.randrange(100))])
-        assert time.monotonic() - start < 10, "an ordinary table waited for the slow ones"
+        round_trip([sent])
+        return time.monotonic() - start
+
+    # Analysts arrive while the crowd's work is starting, and once it's under way. Taking turns with
+    # it costs under half a second, and waiting behind it from 5 seconds to a minute.
+    sizes = [(6, 5), (30, 30), (100, 50)] * 20
+    tables = [table(height, width, lambda: rng.randrange(100)) for height, width in sizes]
+    with ThreadPoolExecutor(len(tables)) as pool:
+        waits = pool.map(time_answer, [i * i / 1000 for i in range(len(tables))], tables)
+        assert max(waits) < 4, "an ordinary table waited for the slow ones"
 
     for connection in crowd:
         connection.close()
