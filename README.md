@@ -31,7 +31,7 @@ Each table is answered in order, with a `public` frame and then an `internal` on
 
 A name or a label has 1 to 500 bytes, and a line at most 4 MiB. A table that isn't valid, or has an unknown field, gets just `{"frame":"error","message":"…"}`, and the stream goes on. A line that's too long or isn't JSON gets that frame too, and closes the connection. If a connection closes before a table is answered, it's safe to send the table again.
 
-An ordinary table takes under a millisecond. The slowest that we found, 50,000 ones, takes about 5 seconds, and doesn't hold up other analysts.
+An ordinary table takes under a millisecond. The slowest that we found, 50,000 ones, takes several seconds. Addresses take turns, and so do small and large tables from one address, so slow tables only hold up tables of about their own size from the same address.
 
 ## What's proved, checked and tested
 **Proved,** of every table that's answered:

@@ -2,6 +2,7 @@
 import cores
 import json { Json }
 import net
+import runtime
 import tasks
 import server/listener
 import ./publish { PublicTable, Publication }
@@ -20,6 +21,7 @@ pub const options: listener.Options = listener.Options {
   files_per_connection: 0,
   memory_per_connection: 2 * max_line_size,
   shutdown_timeout: 20s,
+  queues_new_callers: false,  // On one core, a newcomer would wait behind all the slow tables.
   limits: tasks.Limits { cpu: :per_slice(60s), memory: 256 << 20 },
 }
 
@@ -80,6 +82,7 @@ pub fn handle_connection(edit connection: listener.Connection) {
     listener.Connection.send_while_reading,
   ]
 
+  address_tenant = runtime.tenant()
   loop {
     connection.mark_idle()  // A shutdown doesn't wait for a connection that is between tables.
     line = read_frame(edit connection)
@@ -93,10 +96,19 @@ pub fn handle_connection(edit connection: listener.Connection) {
 
     // The largest tables take seconds, which mustn't hold up other analysts. Only the end of a
     // shutdown cancels this work.
-    connection.reserve_memory(request.rows.size * request.columns.size * memory_per_cell)
+    cell_count = request.rows.size * request.columns.size
+    connection.reserve_memory(cell_count * memory_per_cell)
+    runtime.set_tenant(tenant_for(address_tenant, cell_count))
     frames = cores.compute(() => answer(request)) else fail listener.EndReason.draining
     connection.send_while_reading(frames, max_read_ahead)
   }
+}
+
+// Tenants take turns in `cores.compute`, but one tenant's work waits in line. The listener makes
+// each address a tenant, and analysts may share an address. So that their ordinary tables don't
+// wait behind large ones, this splits it by the number of digits in a table's size.
+fn tenant_for(address_tenant: Int, cell_count: Int) -> Int {
+  address_tenant *% 7 +% (1 + cell_count.ilog10())
 }
 
 // The last line of a stream needs no line ending. If it was cut short, it won't be JSON.
