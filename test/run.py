@@ -14,6 +14,7 @@ from contextlib import contextmanager
 PORT = int(os.environ["PORT"])
 MINIMUM = 5
 FULL = {"frame": "error", "message": "the server is full, so try again later"}
+TOO_LONG = {"frame": "error", "message": "a line can have at most 4194304 bytes"}
 FEW_FILES = 128  # The server takes only as many connections as its limit on files allows.
 rng = random.Random(1)
 
@@ -120,6 +121,11 @@ def test_last_line_without_an_ending():
     *replies, refusal = frames(send(lines(tables)[:-3]))
     check(tables[:1], replies)
     assert refusal["frame"] == "error"
+
+
+def test_last_line_that_is_one_byte_too_long():
+    line = lines([small_table()])[:-1].ljust(4 << 20) + b"x"
+    assert frames(send(line)) == [TOO_LONG]
 
 
 def test_many_analysts():
@@ -233,6 +239,7 @@ def main():
         test_over_the_limits()
         test_long_stream_sent_before_any_reading()
         test_last_line_without_an_ending()
+        test_last_line_that_is_one_byte_too_long()
         test_many_analysts()
         test_slow_table_holds_nobody_up_and_outlasts_a_shutdown(server)
 
