@@ -113,6 +113,16 @@ fn tenant_for(address_tenant: Int, cell_count: Int) -> Int {
 
 // The last line of a stream needs no line ending. If it was cut short, it won't be JSON.
 fn read_frame(edit connection: listener.Connection) -> List<u8> {
+  // A frame is never part of a line. It runs up to a line ending, or to the end of what has
+  // arrived.
+  claim if succeeds {
+    through_frame = old connection.consumed + result
+    connection.consumed == through_frame + listener.line_ending(connection.had_crlf)
+      or (connection.consumed == through_frame and connection.buffered().is_empty())
+  }
+
+  claim if succeeds { result.size <= max_line_size }
+
   connection.read_line(max_line_size) catch :closed {
     if connection.buffered_size() == 0 { fail listener.EndReason.closed }
     connection.read_some(max_line_size)
