@@ -77,7 +77,6 @@ pub fn handle_connection(edit connection: listener.Connection) {
 
   claim never uses network.io except [
     listener.Connection.read_line,
-    listener.Connection.read_some,
     listener.Connection.reserve_memory,
     listener.Connection.send_while_reading,
   ]
@@ -124,8 +123,11 @@ fn read_frame(edit connection: listener.Connection) -> List<u8> {
   claim if succeeds { result.size <= max_line_size }
 
   connection.read_line(max_line_size) catch :closed {
-    if connection.buffered_size() == 0 { fail listener.EndReason.closed }
-    connection.read_some(max_line_size)
+    rest = copy connection.buffered()
+    if rest.is_empty() { fail listener.EndReason.closed }
+    if rest.size > max_line_size { fail listener.EndReason.too_long }
+    connection.skip(rest.size)
+    rest
   }
 }
 
