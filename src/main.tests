@@ -85,6 +85,7 @@ test "a table that isn't valid is refused, and the stream goes on" with scenario
     (`"minimum":5`, `"minimum":5,"minimum":1`, "minimum"),
     (`["a"]`, "[]", "1 to 1000 labels"),
     (`["b"]`, `[" TOTAL"]`, "the server adds the totals"),
+    (`["b"]`, `["\ufeffTotal"]`, "the server adds the totals"),
     (`"Elk"`, `""`, "region"),
   )
   with_server(() => {
