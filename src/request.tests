@@ -1,3 +1,5 @@
+import random
+
 fn list_of(size: Size, item: Str) -> Text { "[" + List.filled(size, copy item).join(",") + "]" }
 
 // Whether a table is accepted, if it has this name in every place that takes one.
@@ -35,4 +37,23 @@ test "a table is accepted at each limit, and refused just past it" {
   expect is_accepted(minimum: 1_000_000_000) and not is_accepted(minimum: 1_000_000_001)
   expect is_accepted(count: 0) and not is_accepted(count: -1)
   expect is_accepted(count: 1_000_000_000) and not is_accepted(count: 1_000_000_001)
+}
+
+test "a label that reads as Total is refused however it's typed, and one that doesn't is accepted" {
+  // These are a byte-order mark, a soft hyphen, a zero-width space, a direction mark and a joiner.
+  invisible: List<Text> = ["", "", "\u{feff}", "\u{ad}", "\u{200b}", "\u{200e}", "\u{2060}"]
+  margins = invisible + [" ", "\t", "\u{a0}", "\u{202f}"]
+  var rng = random.new(10)
+  for _ in 0..500 {
+    var label = ""
+    for _ in 0..2 { label.add(margins[rng.below(margins.size)]) }
+    for letter in ["t", "o", "t", "a", "l"] {
+      label.add(if rng.below(2) == 0 { letter } else { letter.upper_ascii() })
+      label.add(invisible[rng.below(invisible.size)])
+    }
+
+    for _ in 0..2 { label.add(margins[rng.below(margins.size)]) }
+    expect not is_accepted(name: label)
+    expect is_accepted(name: label + "ly blind") and is_accepted(name: "Tee" + label)
+  }
 }
