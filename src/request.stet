@@ -15,7 +15,17 @@ pub type Name = Text where 1 <= it.size <= 500, "must have 1 to 500 bytes"
 // If an analyst's own totals were taken for counts, nothing would stop a reader subtracting from
 // them.
 pub type Label = Name
-  where unicode.name_key(it) != "total", "can't be Total, since the server adds the totals"
+  where not reads_as_total(it), "can't be Total, since the server adds the totals"
+
+// Invisible characters don't count, such as the byte-order mark before a CSV file's first label.
+fn reads_as_total(label: Str) -> Bool {
+  var visible = ""
+  for char in label.chars {
+    if not unicode.is_default_ignorable(char) { visible.push_char(char) }
+  }
+
+  unicode.name_key(visible) == "total"
+}
 
 pub type Labels = List<Label> where 1 <= it.size <= max_labels, "must have 1 to 1000 labels"
 
