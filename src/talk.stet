@@ -81,6 +81,14 @@ pub fn handle_connection(edit connection: listener.Connection) {
     listener.Connection.send_while_reading,
   ]
 
+  // Nothing from a table is logged or printed. Only the listener writes to the log.
+  claim never uses Console
+  claim never uses Log except [
+    listener.Connection.read_line,
+    listener.Connection.reserve_memory,
+    listener.Connection.send_while_reading,
+  ]
+
   address_tenant = runtime.tenant()
   loop {
     connection.mark_idle()  // A shutdown doesn't wait for a connection that is between tables.
