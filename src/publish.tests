@@ -58,6 +58,25 @@ test "a total is published if other cells can do its job" {
     == "0 0 x x | 30 0 x x | 0 x x 39 | 0 x x 31 | 30 60 14 104"
 }
 
+test "blanks that add up to too little for one to reach the minimum get another beside them" {
+  expect picture(request_for([[1, 2, 9, 40], [20, 30, 10, 50]], 5))
+    == "x x x 40 52 | x x x 50 110 | 21 32 19 90 162"
+  expect picture(request_for([[2, 3, 9, 30]], 5)) == "x x x 30 44 | x x x 30 44"
+  expect picture(request_for([[1, 2, 3, 20, 40]], 5)) == "x x x x 40 66 | x x x x 40 66"
+  expect picture(request_for([[1], [2], [9], [30]], 5)) == "x x | x x | x x | 30 30 | 42 42"
+  expect picture(request_for([[1, 0], [2, 0], [10, 20], [30, 40]], 5))
+    == "x 0 x | x 0 x | x 20 x | 30 40 70 | 43 60 103"
+}
+
+test "blanks that add up to just enough for one to reach the minimum need nothing more" {
+  expect picture(request_for([[2, 4, 9, 30]], 5)) == "x x 9 30 45 | x x 9 30 45"
+  expect picture(request_for([[1, 3, 3, 20, 40]], 5)) == "x x x 20 40 67 | x x x 20 40 67"
+}
+
+test "a total that shows its blanks to be small is blanked, if its line has nothing else" {
+  expect picture(request_for([[2, 3, 0], [10, 20, 30]], 5)) == "x x 0 x | x x 30 x | 12 23 30 65"
+}
+
 test "zeros and counts at the minimum are published" {
   expect picture(request_for([[0, 5], [0, 0]], 5)) == "0 5 5 | 0 0 0 | 0 5 5"
   expect picture(request_for([[1, 1]], 1)) == "1 1 2 | 1 1 2"
