@@ -2,6 +2,7 @@
 import json { Json }
 import ./drift
 import ./grid { Cell, Grid, true_figure }
+import ./headroom { has_headroom }
 import ./protect
 import ./reasons { Reasons }
 import ./request { Label, Request, total_label }
@@ -64,6 +65,12 @@ pub fn publish(request: Request) -> Publication {
   // For each blank, two tables fit all that's published and have different counts there. This holds
   // because of the check below too.
   claim secrecy.keeps_every_secret(result.public.cells)
+
+  // No row or column shows, by itself, that one of its blanks is below the minimum.
+  claim every row in result.public.cells { has_headroom(row, request.minimum) }
+  claim every c in 0..=request.columns.size {
+    has_headroom(result.public.cells.map(row => row[c]), request.minimum)
+  }
 
   // The reasons are for this table, and list its blanks once each, and no other cell.
   claim result.internal.region == request.region and result.internal.title == request.title

@@ -119,6 +119,17 @@ test "random tables keep the rules, and a reader can solve none of their blanks"
   }
 }
 
+test "no row or column shows that a blank is below the minimum, whatever that is" {
+  minimum: Minimum = each(2, 3, 5, 11, 40, 1_000_000_000)
+  var rng = random.new(11)
+  for _ in 0..500 {
+    counts = samples.random_counts(edit rng, 8)
+    values = counts.map(row => row.map(_ => Count(rng.below(4))))
+    cells = publish(Request { ..request_for(counts, minimum), values }).public.cells
+    expect reader.plainly_small_blanks(cells, minimum).is_empty()
+  }
+}
+
 test "in larger tables, a reader can solve no blank, and could if any further one were published" {
   var rng = random.new(7), further = 0
   for _ in 0..150 {

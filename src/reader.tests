@@ -109,3 +109,19 @@ fn all_adds_up(table: [List<Int>]) -> Bool {
   table.all(row => adds_up(row))
     and every column in 0..table[0].size { adds_up(figures_in(table, :column(column))) }
 }
+
+// Whether this blank's row or column shows it to be below the minimum: with the minimum there, and
+// just 1 in each other blank, the line would come to more than its total.
+pub fn is_plainly_small(public: [List<Int?>], row: Int, column: Int, minimum: Int) -> Bool {
+  var least = public.map(cells => cells.map(cell => cell else 1))
+  least[row][column] = minimum
+  (public[row][public[row].size - 1] is not none and exceeds_total(least[row]))
+    or (public[public.size - 1][column] is not none
+      and exceeds_total(figures_in(least, :column(column))))
+}
+
+fn exceeds_total(line: [Int]) -> Bool { line[..line.size - 1].sum() > line[line.size - 1] }
+
+pub fn plainly_small_blanks(public: [List<Int?>], minimum: Int) -> List<(Int, Int)> {
+  blank_positions(public).filter(((row, column)) => is_plainly_small(public, row, column, minimum))
+}
