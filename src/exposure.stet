@@ -1,4 +1,4 @@
-// Finds the blanks that a reader could work out from the totals.
+// Finds the blanks that a reader could work out from the totals, or could see to be small.
 //
 // A blank is safe if some other table, with a different count there, would be published just the
 // same. To make such a table, add 1 to the blank or take 1 away. Its column no longer adds up, so
@@ -66,6 +66,31 @@ pub fn exposed(counts: Grid, blanks: [Cell]) -> List<Cell> {
     (from, to) = rising_edge(counts, cell)
     groups[from] != groups[to]
   })
+}
+
+// A line whose total is visible, and whose blanks add up to too little for any of them to be as
+// large as the minimum. So they're all small, and one blank that isn't small would give it
+// headroom.
+pub data TightLine { line: Line, first_blank: Cell }
+
+pub fn tight_lines(counts: Grid, blanks: [Cell], minimum: Int) -> List<TightLine> {
+  // The most that one blank of each line could be, if its others were 1.
+  var largest = List.filled(line_count(counts), 1)
+  var lines = List<TightLine>()
+  var has_blank = List.filled(line_count(counts), false)
+  var has_total = List.filled(line_count(counts), true)
+  for cell in blanks {
+    column = Line(counts.height() + cell.column)
+    if counts.is_in_last_column(cell) { has_total[cell.row] = false }
+    if counts.is_in_last_row(cell) { has_total[column] = false }
+    for line in [cell.row, column] {
+      largest[line] += counts.at(cell) - 1
+      if not has_blank[line] { lines.push(TightLine { line, first_blank: cell }) }
+      has_blank[line] = true
+    }
+  }
+
+  lines.filter(each => has_total[each.line] and largest[each.line] < minimum)
 }
 
 fn graph_of(counts: Grid, edges: [(Int, Int)]) -> Graph {

@@ -1,9 +1,11 @@
 // The rule that no row or column shows, by itself, that one of its blanks is below the minimum. It
 // only looks at what's published.
+import ./request { Minimum }
 
 // Going by this line alone, each of its blanks could be as large as the minimum. A line ends with
 // its total, and says nothing of the kind if that's blank.
 pub spec fn has_headroom(line: [Int?], minimum: Int) -> Bool {
+  opaque
   if line.size > 0 and line[line.size - 1] is some(total) {
     cells = line[..line.size - 1]
     every at, cell in cells {
@@ -13,7 +15,9 @@ pub spec fn has_headroom(line: [Int?], minimum: Int) -> Bool {
 }
 
 spec fn could_reach(cells: [Int?], total: Int, at: Int, minimum: Int) -> Bool {
-  any guess: [Int] { fits(guess, cells, total) and 0 <= at < guess.size and guess[at] >= minimum }
+  any guess: [Int] {
+    fits(guess, cells, total) and 0 <= at < guess.size and guess[at] >= minimum
+  }
 }
 
 // The guess adds up to the total, has each figure that was published, and at least 1 in each blank.
@@ -24,4 +28,44 @@ spec fn fits(guess: [Int], cells: [Int?], total: Int) -> Bool {
       none => guess[at] >= 1
     }
   }
+}
+
+// The last check of that rule. It shares no code with the search for blanks.
+pub fn all_have_headroom(public: [List<Int?>], width: Size, minimum: Minimum) -> Bool {
+  require public.size >= 1, width >= 1, public.all(row => row.size == width)
+  claim if result {
+    every row in public { has_headroom(row, minimum) }
+  }
+
+  claim if result {
+    every c in 0..width { has_headroom(public.map(row => row[c]), minimum) }
+  }
+
+  for column in 0..width {
+    if not leaves_enough(public.map(row => row[column]), minimum) { return false }
+  }
+
+  public.all(row => leaves_enough(row, minimum))
+}
+
+fn leaves_enough(line: [Int?], minimum: Minimum) -> Bool {
+  require line.size >= 1
+  claim if result { has_headroom(line, minimum) }
+
+  total = line[line.size - 1] else return true
+  cells = line[..line.size - 1]
+  if cells.all(cell => cell is not none) { return true }
+
+  // Once each blank has its 1, any of them could have all that's left over.
+  least = cells.map(cell => cell else 1)
+  largest = 1 + total - least.sum()
+  if largest < minimum { return false }
+
+  prove every at in 0..cells.size {
+    if cells[at] is none { could_reach(cells, total, at, minimum) }
+  } by {
+    prove fits(least.with_item_at(at, largest), cells, total)
+  }
+
+  true
 }

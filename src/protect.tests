@@ -1,4 +1,5 @@
 import random
+import ./reader
 import ./samples
 
 test "every further blank is needed by the count that it names, and together they're enough" {
@@ -8,15 +9,17 @@ test "every further blank is needed by the count that it names, and together the
     counts = grid.with_totals(numbers, numbers[0].size)
     minimum = 2 + rng.below(5)
     small = counts.cells().filter(cell => 0 < counts.at(cell) < minimum)
-    further = further_blanks(counts, counts, small)
+    further = further_blanks(counts, counts, small, minimum)
     blanks = small + further.keys()
     expect exposed(counts, blanks).is_empty()
+    expect reader.plainly_small_blanks(samples.with_blanks(counts, blanks), minimum).is_empty()
     for cell, protected in further {
       expect counts.at(cell) >= minimum and small.has(protected)
-      expect exposed(counts, blanks.filter(other => other != cell)).has(protected)
+      public = samples.with_blanks(counts, blanks.filter(other => other != cell))
+      expect reader.is_given_away(counts.rows, public, protected.row, protected.column, minimum)
     }
 
-    given_back += cover_each(counts, counts, small).size - further.size
+    given_back += cover_each(counts, counts, small, minimum).size - further.size
   }
 
   expect given_back > 0
@@ -26,8 +29,8 @@ test "a cell that a later cycle makes needless is given back" {
   // The 2 first takes the cheap square with the 5s. The 3 then takes a square that protects both.
   counts = grid.with_totals([[2, 5, 20], [5, 5, 0], [20, 0, 3]], 3)
   small = [Cell { row: 0, column: 0 }, Cell { row: 2, column: 2 }]
-  expect cover_each(counts, counts, small).size == 5
-  expect Set.of(further_blanks(counts, counts, small).keys())
+  expect cover_each(counts, counts, small, 5).size == 5
+  expect Set.of(further_blanks(counts, counts, small, 5).keys())
     == Set.of([Cell { row: 0, column: 2 }, Cell { row: 2, column: 0 }])
 }
 
@@ -37,8 +40,8 @@ test "when either of two cells can be given back, readers get the one that's wor
   values = grid.with_totals([[4, 9, 4], [7, 8, 8], [6, 5, 4]], 3)
   small = counts.cells().filter(cell => counts.at(cell) == 2)
   (dearer, cheaper) = (Cell { row: 2, column: 0 }, Cell { row: 2, column: 1 })
-  taken = cover_each(counts, values, small)
+  taken = cover_each(counts, values, small, 3)
   expect taken.has(dearer) and taken.has(cheaper)
-  further = further_blanks(counts, values, small)
+  further = further_blanks(counts, values, small, 3)
   expect further.has(cheaper) and not further.has(dearer)
 }

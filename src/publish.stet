@@ -66,7 +66,8 @@ pub fn publish(request: Request) -> Publication {
   // because of the check below too.
   claim secrecy.keeps_every_secret(result.public.cells)
 
-  // No row or column shows, by itself, that one of its blanks is below the minimum.
+  // No row or column shows, by itself, that one of its blanks is below the minimum. This also holds
+  // because of a check below.
   claim every row in result.public.cells { has_headroom(row, request.minimum) }
   claim every c in 0..=request.columns.size {
     has_headroom(result.public.cells.map(row => row[c]), request.minimum)
@@ -92,7 +93,7 @@ pub fn publish(request: Request) -> Publication {
   counts = grid.with_totals(request.counts, request.columns.size)
   values = grid.with_totals(request.values else request.counts, request.columns.size)
   small = counts.cells().filter(cell => is_small(counts.at(cell), request.minimum))
-  further = protect.further_blanks(counts, values, small)
+  further = protect.further_blanks(counts, values, small, request.minimum)
   prove if small.size > 0 { has_small_count(request) } by {
     prove is_small(true_figure(request.counts, small[0].row, small[0].column), request.minimum)
   }
@@ -108,6 +109,10 @@ pub fn publish(request: Request) -> Publication {
 
   if not secrecy.is_drift(drift.find(counts, cells), counts.rows, cells, counts.width) {
     panic("the search left a blank exposed")
+  }
+
+  if not headroom.all_have_headroom(cells, counts.width, request.minimum) {
+    panic("the search left a blank plainly small")
   }
 
   public = PublicTable {

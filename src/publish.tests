@@ -40,7 +40,7 @@ test "no value gets a small count published, or a cell blanked for nothing" {
 }
 
 test "small counts that protect each other need nothing more" {
-  expect picture(request_for([[2, 3, 9], [4, 2, 7]], 5)) == "x x 9 14 | x x 7 13 | 6 5 16 27"
+  expect picture(request_for([[2, 4, 9], [4, 2, 7]], 5)) == "x x 9 15 | x x 7 13 | 6 6 16 28"
 }
 
 test "two ones in a row don't protect each other" {
@@ -75,6 +75,7 @@ test "blanks that add up to just enough for one to reach the minimum need nothin
 
 test "a total that shows its blanks to be small is blanked, if its line has nothing else" {
   expect picture(request_for([[2, 3, 0], [10, 20, 30]], 5)) == "x x 0 x | x x 30 x | 12 23 30 65"
+  expect picture(request_for([[2, 3, 9], [4, 2, 7]], 5)) == "x x x 14 | x x x 13 | x x 16 27"
 }
 
 test "zeros and counts at the minimum are published" {
@@ -130,7 +131,7 @@ test "no row or column shows that a blank is below the minimum, whatever that is
   }
 }
 
-test "in larger tables, a reader can solve no blank, and could if any further one were published" {
+test "in larger tables, a reader can solve no blank, and every further one is needed" {
   var rng = random.new(7), further = 0
   for _ in 0..150 {
     counts = samples.random_counts(edit rng, 16).map(row => row.map(count => {
@@ -144,7 +145,8 @@ test "in larger tables, a reader can solve no blank, and could if any further on
       :protective(protection) = blank else continue
       var cells = copy public.cells
       cells[protection.row][protection.column] = truth[protection.row][protection.column]
-      expect reader.is_solved(truth, cells, protection.protects.row, protection.protects.column)
+      Cell { row, column } = protection.protects
+      expect reader.is_given_away(truth, cells, row, column, 5)
       further += 1
     }
   }
@@ -179,7 +181,7 @@ test "no number of other cells could stand in for a total that's blanked" {
       :protective(Protection { row, column, .. }) = blank else continue
       if row < counts.size and column < counts[0].size { continue }
       traded = with_total_traded(truth, public.cells, Cell { row, column })
-      expect small.any(cell => reader.is_solved(truth, traded, cell.row, cell.column))
+      expect small.any(cell => reader.is_given_away(truth, traded, cell.row, cell.column, 5))
       totals += 1
     }
   }

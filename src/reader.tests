@@ -57,7 +57,7 @@ pub fn solved_by_mending(truth: [List<Int>], public: [List<Int?>]) -> List<(Int,
   blank_positions(public).filter(((row, column)) => is_solved(truth, public, row, column))
 }
 
-pub fn is_solved(truth: [List<Int>], public: [List<Int?>], row: Int, column: Int) -> Bool {
+fn is_solved(truth: [List<Int>], public: [List<Int?>], row: Int, column: Int) -> Bool {
   for count in [truth[row][column] - 1, truth[row][column] + 1] {
     if count < 1 { continue }
     var attempt = Attempt { guess: copy truth, start: (row, column) }
@@ -112,7 +112,7 @@ fn all_adds_up(table: [List<Int>]) -> Bool {
 
 // Whether this blank's row or column shows it to be below the minimum: with the minimum there, and
 // just 1 in each other blank, the line would come to more than its total.
-pub fn is_plainly_small(public: [List<Int?>], row: Int, column: Int, minimum: Int) -> Bool {
+fn is_plainly_small(public: [List<Int?>], row: Int, column: Int, minimum: Int) -> Bool {
   var least = public.map(cells => cells.map(cell => cell else 1))
   least[row][column] = minimum
   (public[row][public[row].size - 1] is not none and exceeds_total(least[row]))
@@ -124,4 +124,23 @@ fn exceeds_total(line: [Int]) -> Bool { line[..line.size - 1].sum() > line[line.
 
 pub fn plainly_small_blanks(public: [List<Int?>], minimum: Int) -> List<(Int, Int)> {
   blank_positions(public).filter(((row, column)) => is_plainly_small(public, row, column, minimum))
+}
+
+// Whether a blank can be worked out, or is plainly small once the reader has filled in those that
+// can in its row and its column.
+pub fn is_given_away(
+  truth: [List<Int>],
+  public: [List<Int?>],
+  row: Int,
+  column: Int,
+  minimum: Int,
+) -> Bool {
+  if is_solved(truth, public, row, column) { return true }
+
+  var known = copy public
+  for (r, c) in blank_positions(public) {
+    if (r == row or c == column) and is_solved(truth, public, r, c) { known[r][c] = truth[r][c] }
+  }
+
+  is_plainly_small(known, row, column, minimum)
 }

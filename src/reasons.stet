@@ -9,7 +9,8 @@ pub data Reasons is Json { region: Text, title: Text?, minimum: Int, blanks: Lis
 pub type Blank = small(Cell) | protective(Protection)
 pub Blank is Json { tag = :member("reason") }
 
-// If this cell were published, the small count at `protects` could be worked out.
+// If this cell were published, the small count at `protects` could be worked out, or one of its
+// lines would show it to be small once the reader had filled in the blanks that could.
 pub data Protection { row: Size, column: Size, protects: Cell }
 
 pub spec fn Blank.cell(self) -> Cell {
