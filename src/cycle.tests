@@ -60,3 +60,53 @@ test "no other choice of cells protects the target for less" {
     }
   }
 }
+
+test "no other choice of cells gives a tight line headroom for less" {
+  var rng = random.new(12), lines = 0
+  for _ in 0..1000 {
+    numbers = samples.random_counts(edit rng, 4)
+    counts = grid.with_totals(numbers, numbers[0].size)
+    values =
+      grid.with_totals(numbers.map(row => row.map(_ => Count(rng.below(9)))), numbers[0].size)
+    minimum = 3 + rng.below(8)
+    small = counts.cells().filter(cell => 0 < counts.at(cell) < minimum)
+    var is_blank = counts.rows.map(row => row.map(count => 0 < count < minimum))
+    for target in small {
+      for cell in cheapest_cover(counts, values, is_blank, target) {
+        is_blank[cell.row][cell.column] = true
+      }
+    }
+
+    blanks = counts.cells().filter(cell => is_blank[cell.row][cell.column])
+    visible = counts.cells().filter(cell => counts.at(cell) > 0 and not blanks.has(cell))
+    for tight in exposure.tight_lines(counts, blanks, minimum) {
+      cover = cheapest_headroom(counts, values, is_blank, tight.line, minimum)
+      expect cover.all(cell => visible.has(cell))
+      expect gives_headroom(counts, blanks + cover, tight.line, minimum)
+      for other in cheaper_choices(values, visible, cover) {
+        expect not gives_headroom(counts, blanks + other, tight.line, minimum)
+      }
+
+      lines += 1
+    }
+  }
+
+  expect lines > 300
+}
+
+fn gives_headroom(counts: Grid, blanks: [Cell], line: Line, minimum: Int) -> Bool {
+  exposure.exposed(counts, blanks).is_empty()
+    and exposure.tight_lines(counts, blanks, minimum).all(tight => tight.line != line)
+}
+
+// Every choice among the visible cells that loses less than the cover does.
+fn cheaper_choices(values: Grid, visible: [Cell], cover: [Cell]) -> List<List<Cell>> {
+  var choices: List<List<Cell>> = [[]]
+  for cell in visible {
+    choices = (choices + choices.map(choice => choice + [cell])).filter(
+      choice => total_loss(values, choice) < total_loss(values, cover)
+    )
+  }
+
+  choices
+}

@@ -68,6 +68,13 @@ test "blanks that add up to too little for one to reach the minimum get another 
     == "x 0 x | x 0 x | x 20 x | 30 40 70 | 43 60 103"
 }
 
+test "a blank that keeps a count from being plainly small is called protective" {
+  blanks = publish(request_for([[1, 2, 9, 40], [20, 30, 10, 50]], 5)).internal.blanks
+  protective = blanks.filter_map(blank => if blank is :protective(each) { each } else { none })
+  expect protective.map(each => (Int(each.row), Int(each.column)))
+    == [(0, 2), (1, 0), (1, 1), (1, 2)]
+}
+
 test "blanks that add up to just enough for one to reach the minimum need nothing more" {
   expect picture(request_for([[2, 4, 9, 30]], 5)) == "x x 9 30 45 | x x 9 30 45"
   expect picture(request_for([[1, 3, 3, 20, 40]], 5)) == "x x x 20 40 67 | x x x 20 40 67"
@@ -76,6 +83,15 @@ test "blanks that add up to just enough for one to reach the minimum need nothin
 test "a total that shows its blanks to be small is blanked, if its line has nothing else" {
   expect picture(request_for([[2, 3, 0], [10, 20, 30]], 5)) == "x x 0 x | x x 30 x | 12 23 30 65"
   expect picture(request_for([[2, 3, 9], [4, 2, 7]], 5)) == "x x x 14 | x x x 13 | x x 16 27"
+}
+
+test "a table keeps the blanks that hide its exact counts, if they leave none plainly small" {
+  // Tables like these have been published. A search for both goals at once would blank other cells.
+  top: List<List<Count>> = [[0, 0, 2, 0], [30, 0, 2, 0], [0, 30, 9, 9], [0, 30, 1, 0]]
+  expect picture(request_for(top + [[0, 2, 20, 9]], 5))
+    == "0 0 x 0 x | 30 0 x 0 x | 0 30 x x 48 | 0 x x 0 31 | 0 x 20 x 31 | 30 62 34 18 144"
+  expect picture(request_for(top + [[0, 20, 20, 20]], 5))
+    == "0 0 x 0 x | 30 0 x 0 x | 0 x x 9 48 | 0 x x 0 31 | 0 20 20 20 60 | 30 80 34 29 173"
 }
 
 test "zeros and counts at the minimum are published" {

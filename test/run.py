@@ -12,17 +12,16 @@ from concurrent.futures import ThreadPoolExecutor
 from contextlib import contextmanager
 
 PORT = int(os.environ["PORT"])
-MINIMUM = 5
 FULL = {"frame": "error", "message": "the server is full, so try again later"}
 TOO_LONG = {"frame": "error", "message": "a line can have at most 4194304 bytes"}
 FEW_FILES = 128  # The server takes only as many connections as its limit on files allows.
 rng = random.Random(1)
 
 
-def table(height, width, count, region="Elk"):
+def table(height, width, count, region="Elk", minimum=5):
     return {
         "region": region,
-        "minimum": MINIMUM,
+        "minimum": minimum,
         "rows": [f"row {r}" for r in range(height)],
         "columns": [f"column {c}" for c in range(width)],
         "counts": [[count() for _ in range(width)] for _ in range(height)],
@@ -54,17 +53,21 @@ def check(tables, replies):
     assert [frame["frame"] for frame in replies] == ["public", "internal"] * len(tables)
     for sent, public, internal in zip(tables, replies[::2], replies[1::2]):
         assert public["region"] == internal["region"] == sent["region"]
+        minimum = sent["minimum"]
         truth = [row + [sum(row)] for row in sent["counts"]]
         truth.append([sum(column) for column in zip(*truth)])
         cells = public["cells"]
         assert [len(row) for row in cells] == [len(row) for row in truth]
         for row, true_row in zip(cells, truth):
             for cell, count in zip(row, true_row):
-                assert count > 0 if cell is None else cell == count and not 0 < count < MINIMUM
+                assert count > 0 if cell is None else cell == count and not 0 < count < minimum
         assert all(line.count(None) != 1 for line in cells + list(zip(*cells)))
+        for *line, total in cells + list(zip(*cells)):
+            if total is not None and None in line:
+                assert total - sum(filter(None, line)) >= minimum + line.count(None) - 1
         reasons = [(blank["row"], blank["column"], blank["reason"]) for blank in internal["blanks"]]
         assert sorted(reasons) == [
-            (r, c, "small" if truth[r][c] < MINIMUM else "protective")
+            (r, c, "small" if truth[r][c] < minimum else "protective")
             for r, row in enumerate(cells)
             for c, cell in enumerate(row)
             if cell is None
@@ -96,6 +99,18 @@ def test_large_tables_that_are_mostly_zeros():
     for height, width, zeros in [(223, 223, 400), (223, 223, 100), (1000, 50, 60), (50, 1000, 60)]:
         counts = [0] * zeros + [1, 1, 3, 9]
         round_trip([table(height, width, lambda: rng.choice(counts))])
+
+
+def test_largest_tables_whose_lines_would_show_their_blanks_to_be_small():
+    # Hundreds of lines in each have only small counts, and a total that just reaches the minimum.
+    for sent in [
+        table(1000, 50, lambda: 2, minimum=100),
+        table(50, 1000, lambda: rng.choice([3] * 49 + [10**9]), minimum=150),
+        table(223, 223, lambda: 4_484_305, minimum=10**9),
+    ]:
+        start = time.monotonic()
+        round_trip([sent])
+        assert time.monotonic() - start < 60, "a table took a minute, and should take seconds"
 
 
 def test_over_the_limits():
@@ -236,6 +251,7 @@ def main():
     with running_server() as server:
         test_largest_tables()
         test_large_tables_that_are_mostly_zeros()
+        test_largest_tables_whose_lines_would_show_their_blanks_to_be_small()
         test_over_the_limits()
         test_long_stream_sent_before_any_reading()
         test_last_line_without_an_ending()
