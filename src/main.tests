@@ -95,6 +95,16 @@ test "a table that isn't valid is refused, and the stream goes on" with scenario
   })
 }
 
+test "a census table with a total of its own is refused, and the stream goes on" with scenarios {
+  sent = `{"region":"Elk","minimum":5,"rows":["Walk","Drive"],`
+    + `"columns":["Total - Sex","Men","Women"],"counts":[[52,2,50],[3,3,0]]}`
+  refusal = `{"frame":"error","message":"\"columns[0]\": leave out totals and subtotals, since `
+    + `the server adds the totals (the label is \"Total - Sex\")"}`
+  with_server(() => {
+    expect send("a", sent + "\n" + one_count("Fox", 8)) == [refusal] + unblanked("Fox", 8)
+  })
+}
+
 test "a line that isn't JSON closes the connection" with scenarios {
   with_server(() => {
     reply = write_bytes("a", "hello\n" + one_count("Elk", 7), 1s)
