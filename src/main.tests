@@ -105,6 +105,35 @@ test "a census table with a total of its own is refused, and the stream goes on"
   })
 }
 
+test "a total is refused as a row or as a column, and the error says which label it is"
+    with scenarios {
+  label = each(
+    "TOTAL, all industries",
+    "Total (15 and over)",
+    " totals",
+    "Totaux",
+    "Subtotal: youth",
+    "Sous-total – jeunes",
+  )
+  (usual, place) = each((`"a"`, "rows[0]"), (`"b"`, "columns[0]"))
+  with_server(() => {
+    frames = send("a", one_count("Elk", 7).replace(usual, "\"{label}\""))
+    expect frames.size == 1 and frames[0].starts_with(`{"frame":"error",`)
+    expect frames[0].contains(place) and frames[0].contains(label)
+    expect frames[0].contains("leave out totals and subtotals")
+  })
+}
+
+test "a label that doesn't begin as a total's does is accepted" with scenarios {
+  label =
+    each("Total income under $10,000", "Totally dependent", "Hip replacement, total", "All ages")
+  usual = each(`"a"`, `"b"`)
+  with_server(() => {
+    expect send("a", one_count("Elk", 7).replace(usual, "\"{label}\""))
+      == unblanked("Elk", 7).map(frame => frame.replace(usual, "\"{label}\""))
+  })
+}
+
 test "a line that isn't JSON closes the connection" with scenarios {
   with_server(() => {
     reply = write_bytes("a", "hello\n" + one_count("Elk", 7), 1s)

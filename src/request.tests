@@ -39,9 +39,10 @@ test "a table is accepted at each limit, and refused just past it" {
   expect is_accepted(count: 1_000_000_000) and not is_accepted(count: 1_000_000_001)
 }
 
+// These are a byte-order mark, a soft hyphen, a zero-width space, a direction mark and a joiner.
+const invisible: List<Text> = ["", "", "\u{feff}", "\u{ad}", "\u{200b}", "\u{200e}", "\u{2060}"]
+
 test "a label that reads as Total is refused however it's typed, and one that doesn't is accepted" {
-  // These are a byte-order mark, a soft hyphen, a zero-width space, a direction mark and a joiner.
-  invisible: List<Text> = ["", "", "\u{feff}", "\u{ad}", "\u{200b}", "\u{200e}", "\u{2060}"]
   margins = invisible + [" ", "\t", "\u{a0}", "\u{202f}"]
   var rng = random.new(10)
   for _ in 0..500 {
@@ -56,4 +57,35 @@ test "a label that reads as Total is refused however it's typed, and one that do
     expect not is_accepted(name: label)
     expect is_accepted(name: label + "ly blind") and is_accepted(name: "Tee" + label)
   }
+}
+
+test "a label is refused just when it begins with a word for a total, and then ends or has a mark" {
+  totals: List<Text> = ["Total", "Totals", "Totaux", "Subtotal", "Sous-total", "Sous\u{2011}total"]
+  other_words: List<Text> = ["Tota", "Totally", "Subtotals", "Sous total", "Grand total", "(Total"]
+  marks: List<Text> = ["-", "\u{2010}", "\u{2011}", "–", "—", ",", ":", "("]
+  other_marks: List<Text> = ["income", "é", "2", ".", ";", "/", ")", "["]
+  spaces: List<Text> = ["", " ", "\u{a0}", " \u{202f} "]
+  var rng = random.new(13)
+  for word in totals + other_words {
+    for space in spaces {
+      expect is_accepted(name: retyped(edit rng, space + word + space)) != totals.has(word)
+      for mark in marks + other_marks {
+        for rest in ["", " Sex", "15+, total"] {
+          label = retyped(edit rng, "{space}{word}{space}{mark}{rest}")
+          expect is_accepted(name: label) != (totals.has(word) and marks.has(mark))
+        }
+      }
+    }
+  }
+}
+
+// The label in a mix of cases, with some invisible characters.
+fn retyped(edit rng: random.Rng, label: Str) -> Text {
+  var typed = copy invisible[rng.below(invisible.size)]
+  for char in label.chars {
+    typed.add(if rng.below(2) == 0 { "{char}".lower_ascii() } else { "{char}".upper_ascii() })
+    typed.add(invisible[rng.below(invisible.size)])
+  }
+
+  typed
 }
