@@ -15,16 +15,25 @@ pub type Name = Text where 1 <= it.size <= 500, "must have 1 to 500 bytes"
 // If an analyst's own totals were taken for counts, nothing would stop a reader subtracting from
 // them.
 pub type Label = Name
-  where not reads_as_total(it), "can't be Total, since the server adds the totals"
+  where not reads_as_total(it), "leave out totals and subtotals, since the server adds the totals"
 
-// Invisible characters don't count, such as the byte-order mark before a CSV file's first label.
+const total_words: List<Text> = ["total", "totals", "totaux", "subtotal", "sous-total"]
+
+// Whether a label is a word for a total, alone or before a mark, as in "Total - Sex" but not "Total
+// income". Invisible characters don't count, such as the byte-order mark before a CSV file's first
+// label.
 fn reads_as_total(label: Str) -> Bool {
   var visible = ""
   for char in label.chars {
     if not unicode.is_default_ignorable(char) { visible.push_char(char) }
   }
 
-  unicode.name_key(visible) == "total"
+  // Unicode has a hyphen of its own, and a no-break one.
+  key = unicode.name_key(visible).replace("\u{2010}", "-").replace("\u{2011}", "-")
+  total_words.any(word => {
+    rest = key.strip_prefix(word) else return false
+    unicode.trim(rest).chars.first() is none | some('-' | '–' | '—' | ',' | ':' | '(')
+  })
 }
 
 pub type Labels = List<Label> where 1 <= it.size <= max_labels, "must have 1 to 1000 labels"
@@ -46,4 +55,22 @@ pub data Request is Json {
 
 fn has_shape(numbers: [List<Count>], height: Size, width: Size) -> Bool {
   numbers.size == height and numbers.all(row => row.size == width)
+}
+
+// What to tell the analyst about a line that couldn't be read as a Request.
+pub fn refusal_message(line: [u8], error: json.Error) -> Text {
+  if label_at(line, error.path) is some(label) and reads_as_total(label) {
+    "{error} (the label is {json.quote(label)})"
+  } else {
+    "{error}"
+  }
+}
+
+// The label at a path such as "rows[2]", if the line has one there.
+fn label_at(line: [u8], path: Str) -> Name? {
+  (field, rest) = path.cut('[')
+  if field != "rows" and field != "columns" { return none }
+  index = try (try rest).trim_suffix("]").to_int()
+  table = json.parse(line) catch _ { return none }
+  Name.of(try table.at(field).item(index).as_text())
 }

@@ -7,7 +7,7 @@ import tasks
 import server/listener
 import ./publish { PublicTable, Publication }
 import ./reasons { Reasons }
-import ./request { Request }
+import ./request { Request, refusal_message }
 
 const max_line_size = 4 << 20
 
@@ -94,7 +94,7 @@ pub fn handle_connection(edit connection: listener.Connection) {
     connection.mark_idle()  // A shutdown doesn't wait for a connection that is between tables.
     line = read_frame(edit connection)
     request = json.decode_strict<Request>(line) catch e {
-      connection.send_while_reading(error_line("{e}"), max_read_ahead)
+      connection.send_while_reading(error_line(refusal_message(line, e)), max_read_ahead)
 
       // A client that doesn't send JSON may be speaking some other protocol.
       if e.cause is :not_json { return }

@@ -123,6 +123,10 @@ def test_over_the_limits():
     [refusal] = frames(send(b'{"counts":[' + b"[1]," * 1_048_000 + b"[]]}\n"))
     assert refusal["frame"] == "error"
 
+    # Quoting a refused label takes a second reading of the whole line.
+    [refusal] = frames(send(b'{"rows":["a","Totaux"],"counts":[' + b"1," * 2_097_000 + b"1]}\n"))
+    assert '"rows[1]"' in refusal["message"] and '"Totaux"' in refusal["message"]
+
 
 def test_long_stream_sent_before_any_reading():
     tables = [small_table(f"{i:0500}") for i in range(41_000)]
