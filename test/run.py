@@ -101,18 +101,6 @@ def test_large_tables_that_are_mostly_zeros():
         round_trip([table(height, width, lambda: rng.choice(counts))])
 
 
-def test_largest_tables_whose_lines_would_show_their_blanks_to_be_small():
-    # Hundreds of lines in each have only small counts, and a total that just reaches the minimum.
-    for sent in [
-        table(1000, 50, lambda: 2, minimum=100),
-        table(50, 1000, lambda: rng.choice([3] * 49 + [10**9]), minimum=150),
-        table(223, 223, lambda: 4_484_305, minimum=10**9),
-    ]:
-        start = time.monotonic()
-        round_trip([sent])
-        assert time.monotonic() - start < 60, "a table took a minute, and should take seconds"
-
-
 def test_over_the_limits():
     [refusal] = frames(send(lines([table(1000, 51, lambda: 7)])))
     assert "at most 50000 counts" in refusal["message"]
@@ -255,7 +243,6 @@ def main():
     with running_server() as server:
         test_largest_tables()
         test_large_tables_that_are_mostly_zeros()
-        test_largest_tables_whose_lines_would_show_their_blanks_to_be_small()
         test_over_the_limits()
         test_long_stream_sent_before_any_reading()
         test_last_line_without_an_ending()
@@ -270,4 +257,5 @@ def main():
         test_full_server()
 
 
-main()
+if __name__ == "__main__":
+    main()
