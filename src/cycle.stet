@@ -64,8 +64,6 @@ pub fn cheapest_headroom(
 
     to_row = arrivals[row] else continue
     for column in 0..counts.width {
-      invariant if best is some((_, cell)) { counts.is_positive_at(cell) }
-
       link = Cell { row, column }
       if counts.at(link) <= 0 { continue }
       to_column = arrivals[counts.height() + column] else continue

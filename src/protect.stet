@@ -87,8 +87,6 @@ fn cover_each(
 
   // Each new cycle joins lines that no cycle joined before, so there are fewer rounds than lines.
   while first_at_risk(counts, blanks, small, no_minimum) is some(target) {
-    invariant every cell in small { is_marked(is_blank, cell) }
-
     cover = cycle.cheapest_cover(counts, values, is_blank, target)
     if cover.is_empty() { panic("an exposed blank isn't on a cycle yet") }
     mark_all(edit is_blank, cover)

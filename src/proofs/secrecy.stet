@@ -207,6 +207,7 @@ proof fn has_way_out(drift: Guess, set: [Bool], entry: Spot) {
       prove every c in 0..drift.width {
         inside * drift.flow(r, c) <= drift.flow_to_set(set, r, c)
       } by {
+        // This is where having no way out comes in.
         prove not drift.leaves(set, Spot { row: r, column: c })
       }
 
