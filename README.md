@@ -1,11 +1,11 @@
 # Small Counts Withheld
 
-A TCP server that makes statistical tables safe to publish. It adds each table's totals, blanks the counts below the analyst's minimum, and blanks further cells wherever the totals would give one away, preferring those of least value to readers.
+A TCP server that makes statistical tables safe to publish. It adds each table's totals, blanks the counts below the analyst's minimum, and blanks further cells wherever the totals would give one away or show it to be small, preferring those of least value to readers.
 
     stet build
     tmp/main --listen 127.0.0.1:9000
 
-It keeps nothing, and has no sign-in or encryption, so run it on a trusted network. NOTES.md says what the blanks don't protect against.
+It keeps nothing, and has no sign-in or encryption, so run it on a trusted network.
 
 ## The protocol
 Each frame is one line of JSON in UTF-8. Send any number of tables on a connection, one to a line. In bash:
@@ -19,19 +19,30 @@ Each table is answered in order, with a `public` frame and then an `internal` on
     {"frame":"public","region":"Elkford","rows":["Walk","Drive","Total"],"columns":["15-24","25-64","65+","Total"],"cells":[[null,50,null,61],[null,60,null,75],[10,110,16,136]]}
     {"frame":"internal","region":"Elkford","minimum":5,"blanks":[{"reason":"small","row":0,"column":0},{"reason":"protective","row":0,"column":2,"protects":{"row":0,"column":0}},{"reason":"protective","row":1,"column":0,"protects":{"row":0,"column":0}},{"reason":"protective","row":1,"column":2,"protects":{"row":0,"column":0}}]}
 
-**Publish only the `public` frame,** where every blank is `null`. The `internal` frame gives each blank's position in `cells`, counted from 0, and its reason. A `small` blank is below the minimum. A `protective` one is needed because the small count at `protects` could be worked out without it.
+**Publish only the `public` frame,** where every blank is `null`. The `internal` frame gives each blank's position in `cells`, counted from 0, and its reason. A `small` blank is below the minimum. A `protective` one is needed by the small count at `protects`. Without it, that count could be worked out, or its row or column would show it to be small once a reader had filled in the blanks that could.
 
 | A table's field | What it holds |
 |-|-|
 | `region`, and optionally `title` | Names, which come back in both frames |
 | `minimum` | The least nonzero count that may be published, from 1 to 1,000,000,000 |
-| `rows`, `columns` | 1 to 1,000 labels each. Leave out your own totals, since the server adds them |
+| `rows`, `columns` | 1 to 1,000 labels each. Leave out totals and subtotals, since the server adds them |
 | `counts` | A list for each row, of whole numbers from 0 to 1,000,000,000. At most 50,000 in all |
 | `values`, optional | What each cell is worth to readers, in the same shape and range. Without it, a cell is worth its count |
 
 A name or a label has 1 to 500 bytes, and a line at most 4 MiB. A table that isn't valid, or has an unknown field, gets just `{"frame":"error","message":"…"}`, and the stream goes on. A line that's too long or isn't JSON gets that frame too, and closes the connection. If a connection closes before a table is answered, it's safe to send the table again.
 
-An ordinary table takes under a millisecond. The slowest that we found, 50,000 ones, takes several seconds. Addresses take turns, and so do small and large tables from one address, so a table only waits in line behind those of about its own size from the same address.
+A row or column label is refused if it begins with "Total", "Totals", "Totaux", "Subtotal" or "Sous-total", and what comes next, after any spaces, is the label's end, a hyphen, an en or em dash, a comma, a colon or "(". Case, margins and invisible characters don't count, and a no-break space is a space. So "Total - Sex" gets an error frame that says which label it is, and "Total income under $10,000" is accepted. **A total under another name, such as "All ages", isn't noticed, and can give a blank away.**
+
+An ordinary table takes under a millisecond. The slowest that we found, with 50,000 counts that are mostly small, take several seconds. Addresses take turns, and so do small and large tables from one address, so a table only waits in line behind those of about its own size from the same address.
+
+## What the blanks protect
+No blank's exact count follows from the totals. And going by any one row or column whose total is visible, each of its blanks could be as large as the minimum while the others are at least 1. So at a minimum of 5, two blanks add up to 6 or more, and three to 7 or more. That goes for the Total row and the Total column too.
+
+These are the limits:
+- A reader who combines several rows and columns may still narrow a blank to a range below the minimum. A reader may also be able to tell that a blank is large.
+- The blanks may not hold against a reader who reasons from how they're chosen, or from the limit on a count. The same table always gets the same blanks.
+- Each table is protected alone. If a town's table is also published as part of a county's, or two tables share a total that only one of them blanks, a reader can subtract one from the other. In the same way, if a table was published with other blanks, even by an earlier version of this server, publishing it again can give a count away.
+- A cell's value is just its count, or what's sent in `values`, and a total is worth more than any number of other cells. Small counts are protected one at a time, so the blanks may not be the very cheapest.
 
 ## What's proved, checked and tested
 **Proved,** of every table that's answered:
@@ -46,16 +57,18 @@ An ordinary table takes under a millisecond. The slowest that we found, 50,000 o
 **Checked on every table,** by checks that are proved to miss nothing. If one failed, the connection would end and that table wouldn't be sent.
 - No row or column has exactly one blank, counting its total.
 - No blank's exact count follows from the totals, even across several rows and columns. For each blank, there are two tables of whole numbers that add up, have every published figure and at least 1 in every blank, and differ in that one. This check doesn't rely on the search that chooses the blanks.
+- No row or column with a visible total shows, by itself, that a blank is below the minimum. For each of its blanks, there's a way to fill in the line that adds up, with at least the minimum there and at least 1 in the others. This check doesn't rely on the search either.
 
 **Where the proofs stop:**
 - They begin once a line has been read as a table, and end when the reply is handed to the connection. Of the reading, they only say that a line is within the limit, and runs to a line ending or to the end of what has arrived. They trust Stet's JSON and server libraries.
 - They don't say that a valid table is answered at all, or that its blanks are few. If a table has a small count, blanking all but its zeros would satisfy them.
-- The two tables needn't have the same small cells, keep to the limit on a count, or be ones for which this server would choose these blanks. A reader who reasons about those things may learn more, including why a cell is blank (NOTES.md).
+- The two tables needn't have the same small cells, keep to the limit on a count, or be ones for which this server would choose these blanks. A reader who reasons about those things may learn more, including why a cell is blank.
 
 **Only tested:**
-- Valid tables pass both checks, and so are answered, up to the largest size.
-- Every further blank is needed: without it, the count at `protects` could be worked out. That's tested against a reader who tries other tables and shares no code with the server, on tables of up to 16 by 16. The search's own idea of what can be worked out is compared with that reader up to 30 by 30.
+- Valid tables pass all three checks, and so are answered, up to the largest size.
+- Every further blank is needed by the count at `protects`. That's tested against a reader who tries other tables and shares no code with the server, on tables of up to 16 by 16. The search's own idea of what can be worked out is compared with that reader up to 30 by 30.
 - No blanked total could be traded for cells that aren't totals. That's tested against the same reader, up to 12 by 12.
-- Each small count gets the cheapest cover, given the blanks before it, and the most valuable needless blank is given back first. The table as a whole may not be the cheapest possible.
-- The rest of splitting the stream into lines, that each line gets one reply, which tables are refused, the error frame that's sent as a connection is closed, and that no count reaches the library's log.
+- Each small count gets the cheapest cover, given the blanks before it, and so does each line that would show its blanks to be small. The most valuable needless blank is given back first.
+- If the blanks that hide a table's exact counts leave no such line, it gets just those.
+- The rest of splitting the stream into lines, that each line gets one reply, which tables and labels are refused, the error frame that's sent as a connection is closed, and that no count reaches the library's log.
 - Analysts who send at once or behind many slow tables, a full server, the 60-second limits, sending 32 MiB ahead, and shutdown.
