@@ -1,22 +1,26 @@
 # Notes
 ## Open questions
-- **What about a table that's already published, and has a line that shows its blanks to be small?** If it's sent again, its new blanks may not include all the old ones, since each has to be needed. A reader with both versions can then work out a small count. At a minimum of 5, `[[2,2,30],[3,30,30]]` used to be `[[x,x,30,34],[x,x,30,63],[5,32,60,97]]` and is now `[[x,x,x,34],[x,30,x,63],[x,x,60,97]]`, and 32 less 30 gives away a 2. README.md warns against publishing both. The alternative is to keep every old blank, though some would no longer be needed.
+- **When do two of a set's regions have "the same name"?** They're compared as labels are, so case, margins and invisible characters don't count, and "ELK VALLEY" is refused as a part of "Elk Valley". That's most likely one region sent twice, whose two tables could give each other away. The alternative is to compare bytes.
 
 ## Rules that must always hold
+These hold for each table of a set too. There a *line* is a row, a column, or one position taken through every part and then the whole, whose figure is its total.
+
 1. No nonzero count below the minimum is ever published, even as a total.
-2. No row or column has exactly one blank, counting its total as one of its cells.
-3. No blank's exact count can be worked out from the totals, even by combining several rows and columns, and knowing that a blank is never 0.
+2. No line has exactly one blank, counting its total as one of its cells.
+3. No blank's exact count can be worked out from the totals, even by combining several rows, columns and tables of a set, and knowing that a blank is never 0.
 4. Every published figure is the one that the analyst sent, or the true total.
 5. The public table never shows which reason caused a blank.
-6. No row or column with a visible total shows, by itself, that one of its blanks is below the minimum.
-7. Readers lose nothing without cause: every further blank is needed. Without it, the small count that it protects could be worked out, or would break rule 6 once a reader had filled in the blanks that could.
-8. No table is published with a label that reads as a total's, by the rule in README.md.
+6. No line with a visible total shows, by itself, that one of its blanks is below the minimum.
+7. Readers lose nothing without cause: every further blank is needed. Without it, the small count that it protects could be worked out, or would break rule 6 once a reader had filled in the blanks that could. In a set, a further blank needn't be strictly needed, but it's blanked for the sake of the small count that it protects, and a set with no small count has no blank.
+8. No table is published with a label that reads as a total's, by the rule in README.md. Nor is a part with such a name.
+9. A set gets the same blanks in whatever order its parts are listed.
 
 ## Other rules
 - A 0 is never blanked, since readers often know that a cell has to be empty. So two 1s in a row don't protect each other: blanks that add up to 2 are both 1.
-- Totals are blanked like any other cell when they're small. Otherwise a total is blanked only if no number of cells that aren't totals could take its place. Among totals, each is worth the sum of its cells' values.
+- Totals are blanked like any other cell when they're small. Otherwise a total is blanked only if no number of cells that aren't totals could take its place, or in a set, if the search finds none. Each figure of a set's whole is a total. Among totals, each is worth the sum of its cells' values.
 - Between covers of equal value, the one with fewer cells wins.
-- The blanks that hide exact counts are chosen first. If they keep rule 6, the table gets just those, so that it matches any copy that's already published.
+- In a table that's sent alone, the blanks that hide exact counts are chosen first. If they keep rule 6, the table gets just those, so that it matches any copy that's already published.
+- Renaming a part doesn't change a set's blanks, unless another part has the same counts and values.
 - The public frame leaves out the minimum.
 - In a label, any Unicode space counts as a space, and Unicode's own hyphen and no-break hyphen count as hyphens. If a table has several labels that are refused, the error names the first.
 - The last line of a stream needs no line ending. An empty line isn't JSON, so it closes the connection. A connection that begins as HTTP is closed with no error frame.
