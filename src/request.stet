@@ -3,7 +3,7 @@ import json { Json }
 import unicode
 
 const max_labels = 1_000
-const max_cells = 50_000
+pub const max_cells = 50_000
 
 // The label of the last row and the last column of a public table, in English and in French.
 pub const total_label = "Total"
@@ -20,20 +20,25 @@ pub type Label = Name
 const total_words: List<Text> = ["total", "totals", "totaux", "subtotal", "sous-total"]
 
 // Whether a label is a word for a total, alone or before a mark, as in "Total - Sex" but not "Total
-// income". Invisible characters don't count, such as the byte-order mark before a CSV file's first
-// label.
+// income".
 fn reads_as_total(label: Str) -> Bool {
-  var visible = ""
-  for char in label.chars {
-    if not unicode.is_default_ignorable(char) { visible.push_char(char) }
-  }
-
-  // Unicode has a hyphen of its own, and a no-break one.
-  key = unicode.name_key(visible).replace("\u{2010}", "-").replace("\u{2011}", "-")
+  key = as_read(label)
   total_words.any(word => {
     rest = key.strip_prefix(word) else return false
     unicode.trim(rest).chars.first() is none | some('-' | '–' | '—' | ',' | ':' | '(')
   })
+}
+
+// A name without its case, its margins or its invisible characters, such as the byte-order mark
+// before a CSV file's first label.
+pub fn as_read(name: Str) -> Text {
+  var visible = ""
+  for char in name.chars {
+    if not unicode.is_default_ignorable(char) { visible.push_char(char) }
+  }
+
+  // Unicode has a hyphen of its own, and a no-break one.
+  unicode.name_key(visible).replace("\u{2010}", "-").replace("\u{2011}", "-")
 }
 
 pub type Labels = List<Label> where 1 <= it.size <= max_labels, "must have 1 to 1000 labels"
@@ -53,7 +58,7 @@ pub data Request is Json {
     if values is some(given) { has_shape(given, rows.size, columns.size) },
     "values must have the same shape as counts"
 
-fn has_shape(numbers: [List<Count>], height: Size, width: Size) -> Bool {
+pub fn has_shape(numbers: [List<Count>], height: Size, width: Size) -> Bool {
   numbers.size == height and numbers.all(row => row.size == width)
 }
 
