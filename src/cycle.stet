@@ -9,8 +9,12 @@ import ./grid { Cell, Grid }
 pub data Loss { totals: Int = 0, value: Int = 0, cells: Int = 0 }
 pub Loss is Ordered
 
-fn Loss.plus(self, other: Loss) -> Loss {
+pub fn Loss.plus(self, other: Loss) -> Loss {
   Loss { totals: @totals + other.totals, value: @value + other.value, cells: @cells + other.cells }
+}
+
+pub fn Loss.minus(self, other: Loss) -> Loss {
+  Loss { totals: @totals - other.totals, value: @value - other.value, cells: @cells - other.cells }
 }
 
 pub fn loss_of(values: Grid, cell: Cell) -> Loss {

@@ -3,6 +3,7 @@ import json
 import random
 import ./grid { Cell, Grid }
 import ./request { Count }
+import ./stack { Stack }
 
 // A table of at most `side` rows and columns, with many ties, zeros and ones.
 pub fn random_counts(edit rng: random.Rng, side: Size) -> List<List<Count>> {
@@ -70,4 +71,25 @@ pub fn set_line(
     + `,"parts":[`
     + parts.join(",")
     + "]}"
+}
+
+// The counts of 2 to `most_parts` parts, of at most `side` rows and columns.
+pub fn random_parts(edit rng: random.Rng, most_parts: Size, side: Size) -> List<List<List<Count>>> {
+  palettes: List<List<Count>> = [
+    [0, 1, 1, 2],
+    [0, 0, 0, 0, 0, 1, 3, 9],
+    [0, 0, 1, 2, 4, 5, 9],
+    [0, 1, 3, 5, 6, 8, 12, 20, 50],
+    [1, 2, 7, 7, 7, 9, 11, 30, 100, 1_000_000_000],
+  ]
+  palette = palettes[rng.below(palettes.size)]
+  height = 1 + rng.below(side)
+  width = 1 + rng.below(side)
+  List.filled_by(2 + rng.below(most_parts - 1), _ => {
+    List.filled_by(height, _ => List.filled_by(width, _ => palette[rng.below(palette.size)]))
+  })
+}
+
+pub fn stack_of(parts: [List<List<Count>>]) -> Stack {
+  stack.with_whole(parts, parts[0].size, parts[0][0].size)
 }
