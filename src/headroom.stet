@@ -48,7 +48,7 @@ pub fn all_have_headroom(public: [List<Int?>], width: Size, minimum: Minimum) ->
   public.all(row => leaves_enough(row, minimum))
 }
 
-fn leaves_enough(line: [Int?], minimum: Minimum) -> Bool {
+pub fn leaves_enough(line: [Int?], minimum: Minimum) -> Bool {
   require line.size >= 1
   claim if result { has_headroom(line, minimum) }
 

@@ -86,7 +86,8 @@ pub fn publish(request: Request) -> Publication {
     match blank {
       :small(cell) => has_small_count_at(request, cell)
       :protective(protection) => not has_small_count_at(request, blank.cell())
-        and has_small_count_at(request, protection.protects)
+        and protection.protects.table is none
+        and has_small_count_at(request, protection.protects.cell())
     }
   }
 
@@ -176,7 +177,7 @@ pub spec fn look_alike(
   }
 }
 
-fn is_small(count: Int, minimum: Int) -> Bool { 0 < count < minimum }
+pub fn is_small(count: Int, minimum: Int) -> Bool { 0 < count < minimum }
 
 fn blanked(counts: Grid, minimum: Int, further: Map<Cell, Cell>) -> List<List<Int?>> {
   List.filled_by(counts.height(), row => List.filled_by(counts.width, column => {
@@ -198,4 +199,4 @@ fn has_lone_blank(cells: [List<Int?>], width: Size) -> Bool {
   cells.any(row => row.count(cell => cell is none) == 1)
 }
 
-fn with_total_label(labels: [Text]) -> List<Text> { labels + [total_label] }
+pub fn with_total_label(labels: [Text]) -> List<Text> { labels + [total_label] }

@@ -1,6 +1,6 @@
 import random
 import ./reader
-import ./reasons { Protection }
+import ./reasons { Protection, SmallCount }
 import ./request { Count, Label, Minimum }
 import ./samples
 
@@ -161,7 +161,7 @@ test "in larger tables, a reader can solve no blank, and every further one is ne
       :protective(protection) = blank else continue
       var cells = copy public.cells
       cells[protection.row][protection.column] = truth[protection.row][protection.column]
-      Cell { row, column } = protection.protects
+      SmallCount { row, column, .. } = protection.protects
       expect reader.is_given_away(truth, cells, row, column, 5)
       further += 1
     }

@@ -10,8 +10,14 @@ pub type Blank = small(Cell) | protective(Protection)
 pub Blank is Json { tag = :member("reason") }
 
 // If this cell were published, the small count at `protects` could be worked out, or one of its
-// lines would show it to be small once the reader had filled in the blanks that could.
-pub data Protection { row: Size, column: Size, protects: Cell }
+// lines would show it to be small once the reader had filled in the blanks that could. In a set,
+// this cell is blank for that count's sake, but may not be strictly needed.
+pub data Protection { row: Size, column: Size, protects: SmallCount }
+
+// Only in a set does it have a `table`, which is that table's position in the reply.
+pub data SmallCount { table: Size? = none, row: Size, column: Size }
+
+pub spec fn SmallCount.cell(self) -> Cell { Cell { row: @row, column: @column } }
 
 pub spec fn Blank.cell(self) -> Cell {
   match self {
@@ -32,12 +38,17 @@ pub fn explain(request: Request, small: [Cell], further: Map<Cell, Cell>) -> Rea
   claim every blank in result.blanks {
     match blank {
       :small(cell) => small.has(cell)
-      :protective(protection) => further.get(blank.cell()) == protection.protects
+      :protective(protection) => protection.protects.table is none
+        and further.get(blank.cell()) == protection.protects.cell()
     }
   }
 
   protections = further
-    .map((cell, protects) => Protection { row: cell.row, column: cell.column, protects })
+    .map((cell, protected) => Protection {
+      row: cell.row,
+      column: cell.column,
+      protects: SmallCount { row: protected.row, column: protected.column },
+    })
     .sorted_by(each => (each.row, each.column))
   prove every cell: Cell {
     further.entry_list().count(entry => entry.key == cell) == Int(further.has(cell))

@@ -1,0 +1,102 @@
+import random
+import ./request { Count }
+import ./samples { elk_valley, set_line }
+
+fn published(line: Str) -> List<Publication> {
+  publish_set(set_request.decode(line) catch e { panic("{e.message}") })
+}
+
+// Each public table as text, with x for a blank.
+fn pictures(line: Str) -> List<Text> {
+  published(line).map(each => {
+    each.public.cells
+      .map(row => row.map(cell => cell.map(n => "{n}") else "x").join(" "))
+      .join(" | ")
+  })
+}
+
+const elkford: List<List<Count>> = [[2, 50, 9], [8, 60, 7]]
+const fernie: List<List<Count>> = [[20, 80, 30], [40, 90, 25]]
+const sparwood: List<List<Count>> = [[10, 70, 12], [11, 75, 13]]
+const blanked_elkford = "x 50 x 61 | x 60 x 75 | 10 110 16 136"
+const blanked_fernie = "x 80 x 130 | x 90 x 155 | 60 170 55 285"
+
+test "a small count takes the same square in another part, whichever is listed first" {
+  whole = "22 130 39 191 | 48 150 32 230 | 70 280 71 421"
+  expect pictures(elk_valley) == [blanked_elkford, blanked_fernie, whole]
+  expect pictures(set_line([fernie, elkford])) == [blanked_fernie, blanked_elkford, whole]
+
+  (line, table) = each((elk_valley, 0), (set_line([fernie, elkford]), 1))
+  blanks = published(line).flat_map(each => each.internal.blanks)
+  expect blanks.size == 8
+    and published(line)[table].internal.blanks[0] == :small(Cell { row: 0, column: 0 })
+  protects = SmallCount { table: Size(table), row: 0, column: 0 }
+  expect blanks.count(blank => blank is :protective(each) and each.protects == protects) == 7
+}
+
+test "the part whose cells are worth least gives them up" {
+  whole = "32 200 51 283 | 59 225 45 329 | 91 425 96 612"
+  expect pictures(set_line([elkford, fernie, sparwood])) == [
+    blanked_elkford,
+    "20 80 30 130 | 40 90 25 155 | 60 170 55 285",
+    "x 70 x 92 | x 75 x 99 | 21 145 25 191",
+    whole,
+  ]
+
+  dear = List.filled(2, List.filled(3, Count(1000)))
+  expect pictures(set_line([elkford, fernie, sparwood], values: [none, none, dear]))
+    == [blanked_elkford, blanked_fernie, "10 70 12 92 | 11 75 13 99 | 21 145 25 191", whole]
+}
+
+test "small counts in two parts protect each other, unless the whole shows them to be small" {
+  (blank, thirty) = ("x x | x x", "30 30 | 30 30")
+  expect pictures(set_line([[[2]], [[4]], [[9]], [[30]]]))
+    == [blank, blank, "9 9 | 9 9", thirty, "45 45 | 45 45"]
+  expect pictures(set_line([[[2]], [[3]], [[9]], [[30]]]))
+    == [blank, blank, blank, thirty, "44 44 | 44 44"]
+}
+
+test "a count that's small in the whole is blanked there too, and no 0 is" {
+  line = set_line([[[2, 10]], [[0, 20]], [[0, 0]]])
+  expect pictures(line)
+    == ["x x 12 | x x 12", "0 20 20 | 0 20 20", "0 0 0 | 0 0 0", "x x 32 | x x 32"]
+  expect published(line)[3].internal.blanks[..2]
+    == [:small(Cell { row: 0, column: 0 }), :small(Cell { row: 1, column: 0 })]
+}
+
+test "a set with no small count comes back with no blank" {
+  expect pictures(set_line([[[0, 5]], [[1_000_000_000, 1_000_000_000]]]))[2]
+    == "1000000000 1000000005 2000000005 | 1000000000 1000000005 2000000005"
+  expect published(set_line([elkford, fernie], minimum: 2))
+    .all(each => each.internal.blanks.is_empty())
+}
+
+test "a set gets the same blanks and reasons in any order, even if some parts are alike" {
+  var rng = random.new(2)
+  for _ in 0..300 {
+    var counts = samples.random_parts(edit rng, 5, 4)
+    counts.push(counts[0])
+    values = counts.map(rows => {
+      if rng.below(3) > 0 { none } else { some(rows.map(row => row.map(_ => Count(rng.below(3))))) }
+    })
+
+    line = set_line(counts, values: values)
+    (start, rest) = line.cut_text(`"parts":[{`)
+    var parts = (rest else "").trim_suffix("}]}").split_text(`},{`).list()
+    rng.shuffle(edit parts)
+    expect by_name(published(start + `"parts":[{` + parts.join(`},{`) + "}]}"))
+      == by_name(published(line))
+  }
+}
+
+// Each region's cells, and the region and position of the count that each further blank protects.
+fn by_name(tables: [Publication]) -> Map<Text, (List<List<Int?>>, List<Text>)> {
+  Map.of(tables, each => {
+    protected = each.internal.blanks.filter_map(blank => {
+      :protective(Protection { protects, .. }) = blank else return none
+      "{tables[try protects.table].public.region} {protects.row} {protects.column}"
+    })
+
+    (each.public.region, (each.public.cells, protected))
+  })
+}
