@@ -1,6 +1,7 @@
 // These tests run the real main on a simulated network and clock.
 import tasks
 import server/scenarios { checkpoint, send_sigterm, wait, write_bytes }
+import ./samples { elk_valley }
 
 fn with_server(scenario: fn()) {
   scenarios.run(main, settings: ["--listen", "127.0.0.1:8090"], scenario)
@@ -134,9 +135,74 @@ test "a label that doesn't begin as a total's does is accepted" with scenarios {
   })
 }
 
-test "a line that isn't JSON closes the connection" with scenarios {
+// The two frames for a table of `elk_valley`.
+fn frames_of(region: Str, cells: Str, blanks: [Text]) -> List<Text> {
+  names = `"region":"` + region + `","title":"Commuters",`
+  labels = `"rows":["Walk","Drive","Total"],"columns":["15-24","25-64","65+","Total"],`
+  [
+    `{"frame":"public",` + names + labels + `"cells":` + cells + "}",
+    `{"frame":"internal",` + names + `"minimum":5,"blanks":[` + blanks.join(",") + "]}",
+  ]
+}
+
+test "a set gets two frames for each part and then for the whole, and the stream goes on"
+    with scenarios {
+  square = [(0, 0), (0, 2), (1, 0), (1, 2)].map(((row, column)) => {
+    `{"reason":"protective",`
+      + "\"row\":{row},\"column\":{column},"
+      + `"protects":{"table":0,"row":0,"column":0}}`
+  })
+
+  small: List<Text> = [`{"reason":"small","row":0,"column":0}`]
+  expected = frames_of(
+    "Elkford",
+    "[[null,50,null,61],[null,60,null,75],[10,110,16,136]]",
+    small + square[1..],
+  )
+    + frames_of("Fernie", "[[null,80,null,130],[null,90,null,155],[60,170,55,285]]", square)
+    + frames_of("Elk Valley", "[[22,130,39,191],[48,150,32,230],[70,280,71,421]]", [])
+  sent = elk_valley.replace(`"minimum"`, `"title":"Commuters","minimum"`)
   with_server(() => {
-    reply = write_bytes("a", "hello\n" + one_count("Elk", 7), 1s)
+    expect send("a", sent + "\n" + one_count("Fox", 8)) == expected + unblanked("Fox", 8)
+  })
+}
+
+test "a set that isn't valid gets just an error frame, and the stream goes on" with scenarios {
+  (good, bad, message) = each(
+    (`,{"region":"Fernie","counts":[[20,80,30],[40,90,25]]}`, "", "2 to 1000 parts"),
+    (`"parts"`, `"counts":[[1,2,3],[4,5,6]],"parts"`, "beside parts"),
+    (`]]}]`, `]]}],"values":[[1,2,3],[4,5,6]]`, "beside parts"),
+    (",[40,90,25]", "", "parts[1].counts"),
+    ("Fernie", "Elkford", "parts[1].region"),
+    ("Fernie", "Elk Valley", "parts[1].region"),
+    ("Fernie", "Total - Elk Valley", "parts[1].region"),
+    (`"Fernie"`, `"Fernie","region":"Fernie"`, "parts[1]"),
+    (`,"parts"` + (elk_valley.cut_text(`"parts"`).1 else ""), "}", "counts"),
+  )
+  with_server(() => {
+    frames = send("a", elk_valley.replace(good, bad) + "\n" + one_count("Fox", 8))
+    expect frames[0].starts_with(`{"frame":"error",`) and frames[0].contains(message)
+    expect frames[1..] == unblanked("Fox", 8)
+  })
+}
+
+test "analysts who send sets at once each get their own" with scenarios {
+  with_server(() => {
+    alone = send("a", elk_valley + "\n")
+    replies = simulate(only: [], () => tasks.map_index(3, i => {
+      send("analyst-{i}", elk_valley.replace("Elk", "Town {i}") + "\n")
+    }))
+
+    for i, reply in replies {
+      expect reply == alone.map(frame => frame.replace("Elk", "Town {i}"))
+    }
+  })
+}
+
+test "a line that isn't JSON closes the connection" with scenarios {
+  line = each("hello", elk_valley.trim_suffix("}"), elk_valley.replace("Fernie", `\q`))
+  with_server(() => {
+    reply = write_bytes("a", line + "\n" + one_count("Elk", 7), 1s)
     expect reply.bytes().starts_with(`{"frame":"error",`)
     expect reply.bytes().count(byte => byte == '\n') == 1
     expect reply.is_closed()

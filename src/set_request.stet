@@ -33,10 +33,12 @@ data Sent is Json {
   parts: Parts,
 } where parts.size * rows.size * columns.size <= max_cells, "a set can have at most 50000 counts"
 
+data AnyObject is Json { parts: json.RawJson? = none }
+
 // Whether a line is meant as a set, even if it isn't a valid one.
 pub fn has_parts(line: [u8]) -> Bool {
-  sent = json.parse(line) catch _ { return false }
-  sent.root().get("parts") is not none
+  sent = json.decode<AnyObject>(line) catch _ { return false }
+  sent.parts is not none
 }
 
 // What to tell the analyst about a set that isn't valid.

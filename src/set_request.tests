@@ -56,6 +56,7 @@ test "a set's label that reads as a total's is quoted" {
 }
 
 test "only an object with a field called parts is taken for a set" {
-  expect has_parts(elk_valley) and has_parts(`{"parts":7}`)
+  expect has_parts(elk_valley) and has_parts(`{"parts":null}`)
+  expect has_parts(`{"parts":[{"region":"Elkford","region":"Fernie"}]}`)
   expect not has_parts(each(`{"region":"parts"}`, `["parts"]`, `{"parts":[`))
 }

@@ -8,6 +8,8 @@ import server/listener
 import ./publish { PublicTable, Publication }
 import ./reasons { Reasons }
 import ./request { Request, refusal_message }
+import ./set_publish { publish_set }
+import ./set_request { SetRequest }
 
 const max_line_size = 4 << 20
 
@@ -16,6 +18,9 @@ const max_read_ahead = 32 << 20
 
 // Answering a table was measured to take about 300 bytes for each cell.
 const memory_per_cell = 500
+
+// The same for each figure of a set, counting its totals.
+const memory_per_figure = 1_000
 
 pub const options: listener.Options = listener.Options {
   files_per_connection: 0,
@@ -46,7 +51,15 @@ fn answer(request: Request) -> Text {
       and json.spells(result.parts('\n')[1], Frame.internal(made.internal))
   }
 
-  Publication { public, internal } = publish.publish(request)
+  frames_for(publish.publish(request))
+}
+
+fn frames_for(take table: Publication) -> Text {
+  claim result.parts('\n').size == 3 and result.parts('\n')[2].is_empty()
+  claim json.spells(result.parts('\n')[0], Frame.public(table.public))
+  claim json.spells(result.parts('\n')[1], Frame.internal(table.internal))
+
+  Publication { public, internal } = take table
   Frame.public(public).line() + Frame.internal(internal).line()
 }
 
@@ -94,6 +107,11 @@ pub fn handle_connection(edit connection: listener.Connection) {
     connection.mark_idle()  // A shutdown doesn't wait for a connection that is between tables.
     line = read_frame(edit connection)
     request = json.decode_strict<Request>(line) catch e {
+      if e.cause is not :not_json and set_request.has_parts(line) {
+        answer_set(edit connection, line, address_tenant)
+        continue
+      }
+
       connection.send_while_reading(error_line(refusal_message(line, e)), max_read_ahead)
 
       // A client that doesn't send JSON may be speaking some other protocol.
@@ -105,17 +123,43 @@ pub fn handle_connection(edit connection: listener.Connection) {
     // shutdown cancels this work.
     cell_count = request.rows.size * request.columns.size
     connection.reserve_memory(cell_count * memory_per_cell)
-    runtime.set_tenant(tenant_for(address_tenant, cell_count))
+    runtime.set_tenant(tenant_for(address_tenant, cell_count, is_set: false))
     frames = cores.compute(() => answer(request)) else fail listener.EndReason.draining
     connection.send_while_reading(frames, max_read_ahead)
   }
 }
 
+fn answer_set(edit connection: listener.Connection, line: [u8], address_tenant: Int) {
+  set = set_request.decode(line) catch e {
+    connection.send_while_reading(error_line(e.message), max_read_ahead)
+    return
+  }
+
+  connection.reserve_memory(memory_for(set))
+  cell_count = set.parts.size * set.rows.size * set.columns.size
+  runtime.set_tenant(tenant_for(address_tenant, cell_count, is_set: true))
+  tables = cores.compute(() => publish_set(set)) else fail listener.EndReason.draining
+
+  // Each table repeats the labels, so a short line can have a reply of over 100 MB. It's written a
+  // table at a time, and other connections get their turns in between.
+  for table in take tables {
+    connection.send_while_reading(frames_for(table), max_read_ahead)
+    if not tasks.yield_now() { fail listener.EndReason.draining }
+  }
+}
+
+fn memory_for(set: SetRequest) -> Int {
+  figures = (set.rows.size + 1) * (set.columns.size + 1)
+  labels = set.rows.sum(label => label.size) + set.columns.sum(label => label.size)
+  (set.parts.size + 1) * (figures * memory_per_figure + labels)
+}
+
 // Tenants take turns in `cores.compute`, but one tenant's work waits in line. The listener makes
 // each address a tenant, and analysts may share an address. So that their ordinary tables don't
-// wait behind large ones, this splits it by the number of digits in a table's size.
-fn tenant_for(address_tenant: Int, cell_count: Int) -> Int {
-  address_tenant *% 7 +% (1 + cell_count.ilog10())
+// wait behind large ones, this splits it by the number of digits in a table's size. A set takes
+// longer than a table of its size, so sets have tenants of their own.
+fn tenant_for(address_tenant: Int, cell_count: Int, is_set: Bool) -> Int {
+  address_tenant *% 13 +% (1 + cell_count.ilog10() + if is_set { 6 } else { 0 })
 }
 
 // The last line of a stream needs no line ending. If it was cut short, it won't be JSON.
