@@ -12,10 +12,19 @@ import ./stack { Place, Stack }
 // Each further blank, with the small count that it protects, and shifts that change every blank.
 pub data Choice { further: Map<Place, Place>, shifts: List<List<Change>> }
 
+// This takes about a second. Only the largest sets use it all.
+const full_effort = 150_000_000
+
 // Ties are broken by `order`, which lists the tables, with the whole last.
-pub fn choose(counts: Stack, values: Stack, order: [Size], minimum: Int) -> Choice {
+pub fn choose(
+  counts: Stack,
+  values: Stack,
+  order: [Size],
+  minimum: Int,
+  effort: Int = full_effort,
+) -> Choice {
   var plan = Plan.new(Board.new(counts, values, order), minimum)
-  plan.cover_all()
+  plan.cover_all(effort)
   plan.choice()
 }
 
@@ -52,6 +61,7 @@ type Plan {
   needs: List<Need>,
   covers: List<Cover> = [],
   uses: List<Int>,  // How many covers use each figure.
+  effort_left: Int = 0,
 }
 
 fn Plan.new(take board: Board, minimum: Int) -> Plan {
@@ -66,10 +76,12 @@ fn Plan.new(take board: Board, minimum: Int) -> Plan {
 
 fn Plan.is_met(self, need: Need) -> Bool { need.options.any(spot => @uses[spot] > 0) }
 
-fn Plan.cover_all(edit self) {
+// Each need gets an equal share of the effort that's left.
+fn Plan.cover_all(edit self, effort: Int) {
+  @effort_left = effort
   for at in 0..@needs.size {
     if @is_met(@needs[at]) { continue }
-    Shift { steps, .. } = @cheapest_for(@needs[at], none)
+    Shift { steps, .. } = @cheapest_for(at, none, @effort_left / (@needs.size - at))
       else panic("a count can always rise along with the totals that include it")
     for step in steps {
       @uses[step.spot] += 1
@@ -80,12 +92,13 @@ fn Plan.cover_all(edit self) {
   }
 }
 
-fn Plan.cheapest_for(self, need: Need, limit: Loss?) -> Shift? {
-  var search = Search.new(limit)
-  for spot in need.options.sorted_by(spot => @board.price(spot)) {
+fn Plan.cheapest_for(edit self, need: Size, limit: Loss?, effort: Int) -> Shift? {
+  var search = Search.new(limit, effort)
+  for spot in @needs[need].options.sorted_by(spot => @board.price(spot)) {
     search.try_through(@board, spot)
   }
 
+  @effort_left -= effort - search.effort_left
   search.finish()
 }
 

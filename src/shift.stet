@@ -14,40 +14,53 @@ pub data Step { spot: Spot, flow: Int }
 // `price` is the loss of the figures that weren't blank yet.
 pub data Shift { price: Loss, steps: List<Step> }
 
+// Effort is counted in figures looked at, and not in time, so that a set always gets the same
+// blanks.
 pub type Search {
   limit: Loss?,  // A shift has to cost less than this.
+  pub readonly effort_left: Int,
   best: Shift? = none,
 }
 
-pub fn Search.new(limit: Loss?) -> Search { Search { limit } }
+pub fn Search.new(limit: Loss?, effort: Int) -> Search { Search { limit, effort_left: effort } }
 
 pub fn Search.finish(take self) -> Shift? { take @best }
 
+// Without a limit, it goes on until it has a shift, however much effort that takes.
 fn Search.can_afford(self, price: Loss) -> Bool {
-  if @limit is some(limit) { price < limit } else { true }
+  if @limit is some(limit) { price < limit and @effort_left > 0 } else { true }
 }
 
 // Looks for a shift through `target` that's cheaper than any so far. If there's no limit, and the
 // target isn't 0, there always is one, since a count can rise with all the totals that include it.
+//
+// It begins across the longest axis, where the planes are smallest, and with the cheapest partners.
 pub fn Search.try_through(edit self, board: Board, target: Spot) {
-  for across in 0..3 {
-    for (price, partner) in @partners(board, target, board.spans[across]) {
+  for across, span in board.spans {
+    if not @can_afford(board.price(target)) { return }
+    var partners = Heap.of(@partners(board, target, span), (a, b) => a < b)
+    while partners.pop((a, b) => a < b) is some((price, partner)) and @can_afford(price) {
       for flow in [1, -1] {
-        if not @can_afford(price) { break }
-        if not board.allows(target, flow) or not board.allows(partner, -flow) { continue }
+        if not @can_afford(price) or not can_pair(board, target, partner, flow) { continue }
         @try_cycle(board, price, Planes.new(board, across, Step { spot: target, flow }, partner))
       }
     }
+
+    @effort_left -= span.size
   }
 }
 
-// The other figures of the target's line, each with its price and the target's, cheapest first.
+// The figures that could make up for the target in its line, each with the price of the two.
 fn Search.partners(self, board: Board, target: Spot, span: Span) -> List<(Loss, Spot)> {
-  span.line(target)
-    .filter(spot => spot != target)
-    .map(spot => (board.price(target).plus(board.price(spot)), spot))
-    .filter(((price, _)) => @can_afford(price))
-    .sorted()
+  span.line(target).filter_map(spot => {
+    price = board.price(target).plus(board.price(spot))
+    fits = can_pair(board, target, spot, 1) or can_pair(board, target, spot, -1)
+    if spot != target and fits and @can_afford(price) { (price, spot) } else { none }
+  })
+}
+
+inline fn can_pair(board: Board, spot: Spot, partner: Spot, flow: Int) -> Bool {
+  board.allows(spot, flow) and board.allows(partner, -flow)
 }
 
 // The target's plane and its partner, as a graph. Its nodes are the plane's lines, and an edge is a
@@ -90,7 +103,7 @@ fn Planes.step(self, from: Size, to: Size) -> Step {
 
 inline fn Planes.price(self, board: Board, from: Size, to: Size) -> Loss? {
   Step { spot, flow } = @step(from, to)
-  if not board.allows(spot, flow) or not board.allows(spot + @offset, -flow) { return none }
+  if not can_pair(board, spot, spot + @offset, flow) { return none }
   board.price(spot).plus(board.price(spot + @offset))
 }
 
@@ -99,6 +112,7 @@ data Arrival { price: Loss, previous: Size }
 // Dijkstra's algorithm, from the start to the goal. The last edges are priced first, so that it can
 // stop as soon as even the cheapest of them would cost too much.
 fn Search.try_cycle(edit self, board: Board, first_price: Loss, planes: Planes) {
+  @effort_left -= planes.node_count()
   last_edges = List.filled_by(planes.far.size, at => {
     node = planes.near.size + at
     if node == planes.start { none } else { planes.price(board, node, planes.goal) }
@@ -114,6 +128,7 @@ fn Search.try_cycle(edit self, board: Board, first_price: Loss, planes: Planes) 
     if arrivals[node] is some(best) and best.price < price { continue }
 
     (first, end) = planes.neighbors(node)
+    @effort_left -= end - first
     for next in first..end {
       total = price.plus(planes.price(board, node, next) else continue)
       if next == planes.goal or not @can_afford(total.plus(least_last)) { continue }

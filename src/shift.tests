@@ -7,8 +7,8 @@ fn board_of(counts: Stack) -> Board {
   Board.new(counts, counts, List.filled_by(counts.tables.size, at => at))
 }
 
-fn cheapest(board: Board, target: Spot, limit: Loss? = none) -> Shift? {
-  var search = Search.new(limit)
+fn cheapest(board: Board, target: Spot, limit: Loss? = none, effort: Int = 1_000_000) -> Shift? {
+  var search = Search.new(limit, effort)
   search.try_through(board, target)
   search.finish()
 }
@@ -76,4 +76,11 @@ test "a longer cycle saves the totals where every box has a 0, along any axis" {
   expect cheapest(board_of(samples.stack_of(parts)), 0) is some(shift)
     and shift.price.totals == 0
     and shift.steps.size == 12
+}
+
+test "with no effort to spare, a search settles for its first shift, or for none if it has a limit" {
+  board = board_of(samples.stack_of([[[2, 50]], [[9, 90]], [[10, 10]]]))
+  (best, first) = (cheapest(board, 0), cheapest(board, 0, effort: 0))
+  expect best is some(cheap) and first is some(dear) and cheap.price < dear.price
+  expect cheapest(board, 0, Loss { totals: 100 }, effort: 0) is none
 }
