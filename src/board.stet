@@ -80,6 +80,15 @@ fn Figure.offer(self, price: Loss) -> Offer {
 // A figure that's already blank costs nothing.
 pub fn Board.blank(edit self, spot: Spot) { @offers[spot] = @figures[spot].offer(Loss {}) }
 
+pub fn Board.show(edit self, spot: Spot) {
+  @offers[spot] = @figures[spot].offer(@figures[spot].loss)
+}
+
+// No shift may use this figure, until it's blanked or shown again.
+pub fn Board.forbid(edit self, spot: Spot) {
+  @offers[spot] = Offer { price: Loss {}, allows_positive: false, allows_negative: false }
+}
+
 pub fn Board.price(self, spot: Spot) -> Loss { @offers[spot].price }
 
 pub fn Board.allows(self, spot: Spot, flow: Int) -> Bool {

@@ -12,7 +12,7 @@ import ./stack { Place, Stack }
 // Each further blank, with the small count that it protects, and shifts that change every blank.
 pub data Choice { further: Map<Place, Place>, shifts: List<List<Change>> }
 
-// This takes about a second. Only the largest sets use it all.
+// What each pass may take, which is about a second. Only the largest sets use it all.
 const full_effort = 150_000_000
 
 // Ties are broken by `order`, which lists the tables, with the whole last.
@@ -25,6 +25,8 @@ pub fn choose(
 ) -> Choice {
   var plan = Plan.new(Board.new(counts, values, order), minimum)
   plan.cover_all(effort)
+  plan.give_back(effort, may_trade: true)
+  plan.give_back(effort, may_trade: false)
   plan.choice()
 }
 
@@ -59,8 +61,11 @@ type Plan {
   board: Board,
   is_small: List<Bool>,
   needs: List<Need>,
-  covers: List<Cover> = [],
+  needs_at: List<List<Size>>,  // The needs that have each figure as an option.
+  covers: List<Cover?> = [],  // One that has been replaced is none, so that the rest don't move.
+  covers_at: List<List<Size>>,  // The covers that use each figure, or did.
   uses: List<Int>,  // How many covers use each figure.
+  needed_by: Map<Spot, Spot> = Map(),  // The small count that kept a blank from being given back.
   effort_left: Int = 0,
 }
 
@@ -71,25 +76,115 @@ fn Plan.new(take board: Board, minimum: Int) -> Plan {
   }
 
   needs = needs_of(board, is_small, minimum)
-  Plan { board, needs, uses: is_small.map(_ => 0), is_small }
+  var needs_at = is_small.map(_ => List<Size>())
+  for at, need in needs {
+    for spot in need.options { needs_at[spot].push(at) }
+  }
+
+  Plan {
+    board,
+    needs,
+    needs_at,
+    covers_at: is_small.map(_ => List<Size>()),
+    uses: is_small.map(_ => 0),
+    is_small,
+  }
 }
 
-fn Plan.is_met(self, need: Need) -> Bool { need.options.any(spot => @uses[spot] > 0) }
+fn Plan.is_met(self, need: Size) -> Bool { @needs[need].options.any(spot => @uses[spot] > 0) }
+
+fn Plan.is_further(self, spot: Spot) -> Bool { @uses[spot] > 0 and not @is_small[spot] }
+
+fn Plan.hold(edit self, steps: [Step]) {
+  @effort_left -= steps.size
+  for Step { spot, .. } in steps {
+    @uses[spot] += 1
+    @board.blank(spot)
+  }
+}
+
+// Returns the figures that no cover uses any more. They stay blank on the board until `settle`.
+fn Plan.release(edit self, steps: [Step]) -> List<Spot> {
+  var unused = List<Spot>()
+  for Step { spot, .. } in steps {
+    @uses[spot] -= 1
+    if @uses[spot] == 0 { unused.push(spot) }
+  }
+
+  unused
+}
+
+fn Plan.settle(edit self, spots: [Spot]) {
+  for spot in spots {
+    if @uses[spot] == 0 and not @is_small[spot] { @board.show(spot) }
+  }
+}
+
+fn Plan.record(edit self, take cover: Cover) {
+  for step in cover.steps { @covers_at[step.spot].push(@covers.size) }
+  @covers.push(cover)
+}
 
 // Each need gets an equal share of the effort that's left.
 fn Plan.cover_all(edit self, effort: Int) {
   @effort_left = effort
-  for at in 0..@needs.size {
-    if @is_met(@needs[at]) { continue }
-    Shift { steps, .. } = @cheapest_for(at, none, @effort_left / (@needs.size - at))
+  for need in 0..@needs.size {
+    if @is_met(need) { continue }
+    Shift { steps, .. } = @cheapest_for(need, none, @effort_left / (@needs.size - need))
       else panic("a count can always rise along with the totals that include it")
-    for step in steps {
-      @uses[step.spot] += 1
-      @board.blank(step.spot)
+    @hold(steps)
+    @record(Cover { protects: @needs[need].small, steps })
+  }
+}
+
+// Only a shift whose figures are all blank costs less than this.
+const any_loss: Loss = Loss { cells: 1 }
+
+// Tries to do without each further blank, from the most valuable to the least. A trade blanks other
+// cells in its place, if readers lose less by those than by the ones that are given back.
+fn Plan.give_back(edit self, effort: Int, may_trade: Bool) {
+  @effort_left = effort
+  @needed_by.clear()
+  further = List.filled_by(@uses.size, spot => Int(spot)).filter(spot => @is_further(spot))
+  for at, spot in reverse further.sorted_by(spot => @board.figures[spot].loss) {
+    if @effort_left <= 0 { return }
+    if @is_further(spot) and @do_without(spot, @effort_left / (at + 1), may_trade) is some(small) {
+      @needed_by[spot] = small
+    }
+  }
+}
+
+// Replaces the covers that use a further blank. If it can't, it changes nothing, and returns the
+// small count that it found no other cover for.
+fn Plan.do_without(edit self, blank: Spot, effort: Int, may_trade: Bool) -> Spot? {
+  old_steps = @covers_at[blank].filter_map(at => @covers[at]).flat_map(cover => cover.steps)
+  unused = @release(old_steps)
+  var limit = any_loss
+  if may_trade {
+    @settle(unused)
+    limit = Loss {}
+    for spot in unused { limit = limit.plus(@board.price(spot)) }
+  }
+
+  @board.forbid(blank)
+  var new_covers = List<Cover>()
+  for need in unused.flat_map(spot => @needs_at[spot]) {
+    if @is_met(need) { continue }
+    Shift { price, steps } = @cheapest_for(need, limit, min(effort, @effort_left)) else {
+      @hold(old_steps)
+      @settle(@release(new_covers.flat_map(cover => cover.steps)))
+      return @needs[need].small
     }
 
-    @covers.push(Cover { protects: @needs[at].small, steps })
+    limit = limit.minus(price)
+    @hold(steps)
+    new_covers.push(Cover { protects: @needs[need].small, steps })
   }
+
+  for at in @covers_at[blank] { @covers[at] = none }
+  for cover in take new_covers { @record(cover) }
+  @settle(unused)
+  none
 }
 
 fn Plan.cheapest_for(edit self, need: Size, limit: Loss?, effort: Int) -> Shift? {
@@ -104,14 +199,16 @@ fn Plan.cheapest_for(edit self, need: Size, limit: Loss?, effort: Int) -> Shift?
 
 fn Plan.choice(self) -> Choice {
   figures = @board.figures
+  covers = @covers.filter_map(cover => cover)
   var further = Map<Place, Place>()
-  for cover in @covers {
+  for cover in covers {
     for Step { spot, .. } in cover.steps {
-      if not @is_small[spot] { further[figures[spot].place] = figures[cover.protects].place }
+      if @is_small[spot] { continue }
+      further[figures[spot].place] = figures[@needed_by.get(spot) else cover.protects].place
     }
   }
 
-  shifts = @covers.map(cover => cover.steps.map(step => {
+  shifts = covers.map(cover => cover.steps.map(step => {
     Change { place: figures[step.spot].place, amount: step.flow * figures[step.spot].rising_flow }
   }))
 

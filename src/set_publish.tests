@@ -1,6 +1,7 @@
 import random
 import ./request { Count }
 import ./samples { elk_valley, set_line }
+import ./set_reader { Figures, Public }
 
 fn published(line: Str) -> List<Publication> {
   publish_set(set_request.decode(line) catch e { panic("{e.message}") })
@@ -99,4 +100,105 @@ fn by_name(tables: [Publication]) -> Map<Text, (List<List<Int?>>, List<Text>)> {
 
     (each.public.region, (each.public.cells, protected))
   })
+}
+
+fn truth_of(parts: [List<List<Count>>]) -> Figures {
+  set_reader.true_figures(parts.map(rows => rows.map(row => row.map(count => Int(count)))))
+}
+
+fn cells_of(tables: [Publication]) -> Public { tables.map(each => each.public.cells) }
+
+// Checks every rule for a set's blanks against the plain reader, and returns its tables.
+fn checked(parts: [List<List<Count>>], minimum: Int = 5) -> List<Publication> {
+  tables = published(set_line(parts, minimum))
+  (truth, public) = (truth_of(parts), cells_of(tables))
+  for t, rows in truth {
+    var small = List<Cell>(), further = List<Cell>()
+    for row, counts in rows {
+      for column, count in counts {
+        if 0 < count < minimum {
+          expect public[t][row][column] is none
+          small.push(Cell { row, column })
+        } else if count > 0 and public[t][row][column] is none {
+          further.push(Cell { row, column })
+        } else {
+          expect public[t][row][column] == count
+        }
+      }
+    }
+
+    blanks = tables[t].internal.blanks
+    expect blanks[..small.size] == small.map(cell => Blank.small(cell))
+    expect blanks.size == small.size + further.size
+    for at, cell in further {
+      expect blanks[small.size + at] is :protective(Protection { row, column, protects })
+        and Cell { row, column } == cell
+        and protects.table is some(table)
+        and 0 < truth[table][protects.row][protects.column] < minimum
+    }
+  }
+
+  for at in set_reader.blanks(public) {
+    expect not set_reader.is_solved(truth, public, at)
+    expect not set_reader.is_plainly_small(public, at, minimum)
+    for line in set_reader.lines_through(public, at) {
+      expect line.count(((t, r, c)) => public[t][r][c] is none) > 1
+    }
+  }
+
+  tables
+}
+
+fn protective_count(tables: [Publication]) -> Int {
+  tables.sum(each => each.internal.blanks.count(blank => blank is :protective(_)))
+}
+
+test "a count that only follows from all the tables together gets a further blank" {
+  parts: List<List<List<Count>>> = [
+    [[3, 9, 3], [3, 3, 9], [9, 3, 3]],
+    [[9, 3, 3], [3, 3, 3], [3, 3, 3]],
+    [[3, 3, 3], [9, 3, 3], [3, 9, 3]],
+  ]
+  truth = truth_of(parts)
+  just_small = truth.map(rows => rows.map(row => row.map(n => if n == 3 { none } else { some(n) })))
+  expect set_reader.is_solved(truth, just_small, (1, 2, 2))
+  expect protective_count(checked(parts)) == 1
+}
+
+test "an ordinary set takes 13 further blanks for its 12 small counts, and none in the whole" {
+  tables = checked([
+    [[13, 25, 17], [3, 10, 5], [4, 4, 5], [2, 1, 1]],
+    [[15, 54, 36], [3, 17, 11], [2, 9, 3], [4, 5, 1]],
+    [[42, 138, 86], [20, 39, 22], [10, 23, 17], [5, 11, 7]],
+    [[191, 483, 254], [58, 141, 99], [35, 99, 41], [13, 55, 31]],
+  ])
+  expect protective_count(tables) == 13 and set_reader.blanks(cells_of(tables)).size == 12 + 13
+  expect tables[4].internal.blanks.is_empty()
+}
+
+test "random sets keep the rules, and a reader of all their tables can solve none of their blanks" {
+  minimum = each(2, 5, 11, 1_000_000_000)
+  var rng = random.new(3)
+  for _ in 0..100 { _ = checked(samples.random_parts(edit rng, 4, 3), minimum) }
+}
+
+test "nine in ten further blanks are needed by the counts that they name" {
+  var rng = random.new(4), further = 0, needless = 0
+  for _ in 0..600 {
+    parts = samples.random_parts(edit rng, 4, 3)
+    (truth, tables) = (truth_of(parts), published(set_line(parts)))
+    for t, table in tables {
+      for blank in table.internal.blanks {
+        :protective(Protection { row, column, protects }) = blank else continue
+        var public = cells_of(tables)
+        public[t][row][column] = truth[t][row][column]
+        small =
+          (Int(protects.table else panic("no table")), Int(protects.row), Int(protects.column))
+        needless += Int(not set_reader.is_given_away(truth, public, small, 5))
+        further += 1
+      }
+    }
+  }
+
+  expect further > 3000 and needless * 10 < further
 }

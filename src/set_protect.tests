@@ -1,0 +1,46 @@
+import random
+import ./samples
+
+fn plan_for(counts: Stack) -> Plan {
+  Plan.new(Board.new(counts, counts, List.filled_by(counts.tables.size, at => at)), 5)
+}
+
+fn Plan.loss(self) -> Loss {
+  var loss = Loss {}
+  for spot, figure in @board.figures {
+    if @is_further(spot) { loss = loss.plus(figure.loss) }
+  }
+
+  loss
+}
+
+// Every need is met, and the counts of uses and the prices agree with the covers.
+fn Plan.is_consistent(self) -> Bool {
+  var uses = @uses.map(_ => 0)
+  for step in @covers.filter_map(cover => cover).flat_map(cover => cover.steps) {
+    uses[step.spot] += 1
+  }
+
+  uses == @uses
+    and (every need in 0..@needs.size { @is_met(need) })
+    and every spot, figure in @board.figures {
+      @board.price(spot) == if uses[spot] > 0 { Loss {} } else { figure.loss }
+    }
+}
+
+test "each pass keeps every count covered and never loses readers more, whatever effort it has" {
+  effort = each(0, 300, 3_000, full_effort)
+  var rng = random.new(6), gains = [0, 0]
+  for _ in 0..300 {
+    var plan = plan_for(samples.stack_of(samples.random_parts(edit rng, 5, 5)))
+    plan.cover_all(effort)
+    for pass, may_trade in [false, true] {
+      before = plan.loss()
+      plan.give_back(effort, may_trade)
+      expect plan.is_consistent() and plan.loss() <= before
+      gains[pass] += Int(plan.loss() < before)
+    }
+  }
+
+  if effort == full_effort { expect gains[0] > 50 and gains[1] > 10 }
+}
