@@ -3,8 +3,10 @@
 //
 // Each small count gets a cover, which is a shift that's as cheap as can be found, given the blanks
 // so far. A further cell is blank just while some cover uses it, so it can't be worked out either.
+// Then each further blank is given back, if the counts that lean on it can find other covers.
 import ./board { Board, Spot }
 import ./cycle { Loss }
+import ./patch { Patcher }
 import ./set_secrecy { Change }
 import ./shift { Search, Shift, Step }
 import ./stack { Place, Stack }
@@ -14,6 +16,9 @@ pub data Choice { further: Map<Place, Place>, shifts: List<List<Change>> }
 
 // What each pass may take, which is about a second. Only the largest sets use it all.
 const full_effort = 150_000_000
+
+// A patch that fails uses up all that it's allowed, so this keeps ordinary sets quick.
+const patch_effort = 1_000_000
 
 // Ties are broken by `order`, which lists the tables, with the whole last.
 pub fn choose(
@@ -170,7 +175,9 @@ fn Plan.do_without(edit self, blank: Spot, effort: Int, may_trade: Bool) -> Spot
   var new_covers = List<Cover>()
   for need in unused.flat_map(spot => @needs_at[spot]) {
     if @is_met(need) { continue }
-    Shift { price, steps } = @cheapest_for(need, limit, min(effort, @effort_left)) else {
+    var found = @cheapest_for(need, limit, min(effort, @effort_left))
+    if found is none and not may_trade { found = @patched_for(need, min(effort, @effort_left)) }
+    Shift { price, steps } = take found else {
       @hold(old_steps)
       @settle(@release(new_covers.flat_map(cover => cover.steps)))
       return @needs[need].small
@@ -195,6 +202,18 @@ fn Plan.cheapest_for(edit self, need: Size, limit: Loss?, effort: Int) -> Shift?
 
   @effort_left -= effort - search.effort_left
   search.finish()
+}
+
+fn Plan.patched_for(edit self, need: Size, effort: Int) -> Shift? {
+  allowed = min(effort, patch_effort)
+  var patcher = Patcher.new(allowed), found: Shift? = none
+  for spot in @needs[need].options {
+    found = Shift { price: Loss {}, steps: patcher.shift_through(@board, spot) else continue }
+    break
+  }
+
+  @effort_left -= allowed - patcher.effort_left
+  found
 }
 
 fn Plan.choice(self) -> Choice {

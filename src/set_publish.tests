@@ -182,7 +182,7 @@ test "random sets keep the rules, and a reader of all their tables can solve non
   for _ in 0..100 { _ = checked(samples.random_parts(edit rng, 4, 3), minimum) }
 }
 
-test "nine in ten further blanks are needed by the counts that they name" {
+test "in sets this small, every further blank is needed by the count that it names" {
   var rng = random.new(4), further = 0, needless = 0
   for _ in 0..600 {
     parts = samples.random_parts(edit rng, 4, 3)
@@ -200,5 +200,5 @@ test "nine in ten further blanks are needed by the counts that they name" {
     }
   }
 
-  expect further > 3000 and needless * 10 < further
+  expect further > 3000 and needless == 0
 }
