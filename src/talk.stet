@@ -19,8 +19,8 @@ const max_read_ahead = 32 << 20
 // Answering a table was measured to take about 300 bytes for each cell.
 const memory_per_cell = 500
 
-// The same for each figure of a set, counting its totals.
-const memory_per_figure = 1_000
+// A set took up to about 1,200 bytes for each figure, counting the totals.
+const memory_per_figure = 1_300
 
 pub const options: listener.Options = listener.Options {
   files_per_connection: 0,
@@ -148,10 +148,11 @@ fn answer_set(edit connection: listener.Connection, line: [u8], address_tenant: 
   }
 }
 
+// Each table has its own labels, which are copied once more as they come back from `cores.compute`.
 fn memory_for(set: SetRequest) -> Int {
   figures = (set.rows.size + 1) * (set.columns.size + 1)
   labels = set.rows.sum(label => label.size) + set.columns.sum(label => label.size)
-  (set.parts.size + 1) * (figures * memory_per_figure + labels)
+  (set.parts.size + 1) * (figures * memory_per_figure + 2 * labels)
 }
 
 // Tenants take turns in `cores.compute`, but one tenant's work waits in line. The listener makes
