@@ -22,12 +22,22 @@ pub fn Grid.cells(self) -> List<Cell> {
   claim every cell in result { @has(cell) }
   claim every cell: Cell { result.count_of(cell) == Int(@has(cell)) }
 
+  cells_of(@height(), @width)
+}
+
+pub fn cells_of(height: Size, width: Size) -> List<Cell> {
+  claim every cell in result { cell.row < height and cell.column < width }
+  claim every cell: Cell {
+    result.count_of(cell) == Int(cell.row < height and cell.column < width)
+  }
+
   var cells = List<Cell>()
-  for row in 0..@height() {
-    for column in 0..@width {
+  for row in 0..height {
+    for column in 0..width {
       invariant every cell: Cell {
-        cells.count_of(cell)
-          == Int(@has(cell) and (cell.row < row or (cell.row == row and cell.column < column)))
+        cells.count_of(cell) == Int(
+          cell.column < width and (cell.row < row or (cell.row == row and cell.column < column))
+        )
       }
 
       cells.push(Cell { row, column })

@@ -139,13 +139,13 @@ spec fn has_small_count_at(request: Request, cell: Cell) -> Bool {
     and 0 < true_figure(request.counts, cell.row, cell.column) < request.minimum
 }
 
-spec fn is_blank(cells: [List<Int?>], cell: Cell) -> Bool {
+pub spec fn is_blank(cells: [List<Int?>], cell: Cell) -> Bool {
   cell.row < cells.size
     and cell.column < cells[cell.row].size
     and cells[cell.row][cell.column] is none
 }
 
-spec fn is_labelled(public: [Text], sent: [Label]) -> Bool {
+pub spec fn is_labelled(public: [Text], sent: [Label]) -> Bool {
   public.size == sent.size + 1
     and public[sent.size] == "Total"
     and every i in 0..sent.size { public[i] == sent[i] }

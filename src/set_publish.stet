@@ -1,36 +1,40 @@
 // Makes the tables of a set that may be published, and the reasons that go beside each.
 import ./grid { Cell }
-import ./headroom
-import ./publish { PublicTable, Publication, is_small, with_total_label }
+import ./headroom { has_headroom }
+import ./publish { PublicTable, Publication, is_blank, is_labelled, is_small, with_total_label }
 import ./reasons { Blank, Protection, Reasons, SmallCount }
 import ./request { Minimum }
 import ./set_protect { Choice }
 import ./set_request { SetRequest }
 import ./set_secrecy
-import ./stack { Place, Stack }
+import ./stack { Place, Stack, true_figure_in }
 
 // Returns the parts' tables in the order sent, and then the whole's.
 pub fn publish_set(set: SetRequest) -> List<Publication> {
-  (rows, columns) = (set.rows.size, set.columns.size)
-  counts = stack.with_whole(set.parts.map(part => part.counts), rows, columns)
-  values = stack.with_whole(set.parts.map(part => part.values else part.counts), rows, columns)
-  Choice { further, shifts } = set_protect.choose(counts, values, search_order(set), set.minimum)
-  cells = blanked(counts, set.minimum, further)
-
-  // The search is tested and not proved, so nothing leaves on its word alone.
-  if not all_have_cause(further, counts, set.minimum) {
-    panic("the search blanked a cell without cause")
+  // Each table has its region's name, and the set's title, labels and minimum.
+  claim result.size == set.parts.size + 1
+  claim every t, table in result {
+    table.public.region == (if t < set.parts.size { set.parts[t].region } else { set.region })
+      and table.public.title == set.title
+      and is_labelled(table.public.rows, set.rows)
+      and is_labelled(table.public.columns, set.columns)
+      and table.internal.region == table.public.region
+      and table.internal.title == set.title
+      and table.internal.minimum == set.minimum
   }
 
-  if not set_secrecy.shifts_every_blank(shifts, counts, cells) {
-    panic("the search left a blank exposed")
-  }
+  claim has_shape_of(set, cells_of(result))
+  claim shows_only_what_it_may(set, cells_of(result))
+  claim has_safe_lines(cells_of(result), last_place(set), set.minimum)
 
-  if not all_lines_are_safe(cells, counts.last, set.minimum) {
-    panic("the search left a blank alone in its line, or plainly small")
-  }
+  // For each blank, two sets fit all that's published and have different counts there.
+  claim set_secrecy.keeps_every_secret(cells_of(result), last_place(set))
 
-  List.filled_by(cells.size, table => {
+  claim every t, table in result { explains(set, t, table.public.cells, table.internal.blanks) }
+
+  counts = stack.with_whole(set.parts.map(part => part.counts), set.rows.size, set.columns.size)
+  (further, cells) = checked_blanks(set, counts)
+  tables = List.filled_by(cells.size, table => {
     region: Text = if table < set.parts.size { set.parts[table].region } else { set.region }
     Publication {
       public: PublicTable {
@@ -48,6 +52,159 @@ pub fn publish_set(set: SetRequest) -> List<Publication> {
       },
     }
   })
+
+  prove cells_of(tables) == cells
+  tables
+}
+
+spec fn cells_of(tables: [Publication]) -> [List<List<Int?>>] {
+  tables.map(table => table.public.cells)
+}
+
+spec fn last_place(set: SetRequest) -> Place {
+  Place { table: set.parts.size, row: set.rows.size, column: set.columns.size }
+}
+
+spec fn figure(set: SetRequest, table: Int, row: Int, column: Int) -> Int {
+  true_figure_in(set.parts.map(part => part.counts), table, row, column)
+}
+
+spec fn has_small_count_at(set: SetRequest, table: Int, row: Int, column: Int) -> Bool {
+  0 <= table <= set.parts.size
+    and 0 <= row <= set.rows.size
+    and 0 <= column <= set.columns.size
+    and 0 < figure(set, table, row, column) < set.minimum
+}
+
+spec fn has_small_count(set: SetRequest) -> Bool {
+  any place: Place {
+    has_small_count_at(set, place.table, place.row, place.column)
+  }
+}
+
+// Each table has a row and a column added for the totals.
+spec fn has_shape_of(set: SetRequest, cells: [List<List<Int?>>]) -> Bool {
+  cells.size == set.parts.size + 1 and every rows in cells {
+    rows.size == set.rows.size + 1 and every row in rows { row.size == set.columns.size + 1 }
+  }
+}
+
+// Each published figure is true, and isn't a small count. A 0 is always published, and a set with
+// no small count has no blank.
+spec fn shows_only_what_it_may(set: SetRequest, cells: [List<List<Int?>>]) -> Bool {
+  every t, rows in cells {
+    every r, row in rows {
+      every c, cell in row {
+        match cell {
+          some(shown) => shown == figure(set, t, r, c) and not (0 < shown < set.minimum)
+          none => figure(set, t, r, c) > 0 and has_small_count(set)
+        }
+      }
+    }
+  }
+}
+
+// No row, column or position through the tables has exactly one blank, or shows by itself that a
+// blank is below the minimum.
+spec fn has_safe_lines(cells: [List<List<Int?>>], last: Place, minimum: Int) -> Bool {
+  require every rows in cells {
+    rows.size == last.row + 1 and every row in rows { row.size == last.column + 1 }
+  }
+
+  (every rows in cells {
+    every row in rows { is_safe_line(row, minimum) }
+  })
+    and (every rows in cells {
+      every c in 0..=last.column { is_safe_line(rows.map(row => row[c]), minimum) }
+    })
+    and every r in 0..=last.row {
+      every c in 0..=last.column { is_safe_line(cells.map(rows => rows[r][c]), minimum) }
+    }
+}
+
+spec fn is_safe_line(line: [Int?], minimum: Int) -> Bool {
+  opaque
+  line.count(cell => cell is none) != 1 and has_headroom(line, minimum)
+}
+
+// The reasons list a table's blanks once each, and no other cell. A blank is called small just when
+// it is, and any other names a small count that it protects.
+spec fn explains(set: SetRequest, table: Int, cells: [List<Int?>], blanks: [Blank]) -> Bool {
+  (every cell: Cell {
+    blanks.count(blank => blank.cell() == cell) == Int(is_blank(cells, cell))
+  })
+    and every blank in blanks {
+      match blank {
+        :small(cell) => has_small_count_at(set, table, cell.row, cell.column)
+        :protective(Protection { row, column, protects }) => not has_small_count_at(
+          set, table, row, column,
+        )
+          and protects.table is some(other)
+          and has_small_count_at(set, other, protects.row, protects.column)
+      }
+    }
+}
+
+// If two sets have the same names, and one of their tables has the same cells blank and the same
+// figures elsewhere, it's published alike. So a blank doesn't show its reason.
+pub proof fn reasons_never_show(a: SetRequest, b: SetRequest, t: Size) {
+  require a.region == b.region, a.title == b.title, a.rows == b.rows, a.columns == b.columns
+  require a.parts.size == b.parts.size, t <= a.parts.size
+  require if t < a.parts.size { a.parts[t].region == b.parts[t].region }
+  claim if publish_set(a) returns first and publish_set(b) returns second {
+    look_alike = every r in 0..=a.rows.size {
+      every c in 0..=a.columns.size {
+        match (first[t].public.cells[r][c], second[t].public.cells[r][c]) {
+          (none, none) => true
+          (some(_), some(_)) => figure(a, t, r, c) == figure(b, t, r, c)
+          else => false
+        }
+      }
+    }
+
+    if look_alike { first[t].public == second[t].public }
+  }
+}
+
+// Returns the further blanks, and every table's public cells. The search is tested and not proved,
+// so nothing leaves on its word alone.
+fn checked_blanks(set: SetRequest, counts: Stack) -> (Map<Place, Place>, List<List<List<Int?>>>) {
+  proved require counts.last == last_place(set) and every t in 0..=set.parts.size {
+    every r in 0..=set.rows.size {
+      every c in 0..=set.columns.size { counts.tables[t][r][c] == figure(set, t, r, c) }
+    }
+  }
+
+  claim result.1 == blanked(counts, set.minimum, result.0)
+  claim all_have_cause(result.0, counts, set.minimum)
+  claim has_safe_lines(result.1, last_place(set), set.minimum)
+  claim set_secrecy.keeps_every_secret(result.1, counts.last)
+
+  values = stack.with_whole(
+    set.parts.map(part => part.values else part.counts),
+    set.rows.size,
+    set.columns.size,
+  )
+  Choice { further, shifts } = set_protect.choose(counts, values, search_order(set), set.minimum)
+  cells = blanked(counts, set.minimum, further)
+  if not all_have_cause(further, counts, set.minimum) {
+    panic("the search blanked a cell without cause")
+  }
+
+  proof set_secrecy.true_set_adds_up(
+    set.parts.map(part => part.counts),
+    set_secrecy.Guess { tables: counts.tables },
+    counts.last,
+  )
+  if not set_secrecy.shifts_every_blank(shifts, counts, cells) {
+    panic("the search left a blank exposed")
+  }
+
+  if not all_lines_are_safe(cells, counts.last, set.minimum) {
+    panic("the search left a blank alone in its line, or plainly small")
+  }
+
+  (further, cells)
 }
 
 // The blanks mustn't depend on how the parts are listed, or a set that was sent again could show a
@@ -80,36 +237,96 @@ fn all_have_cause(further: Map<Place, Place>, counts: Stack, minimum: Minimum) -
 }
 
 fn all_lines_are_safe(cells: [List<List<Int?>>], last: Place, minimum: Minimum) -> Bool {
-  for rows in cells {
-    if not rows.all(row => is_safe(row, minimum)) { return false }
-    for c in 0..=last.column {
-      if not is_safe(rows.map(row => row[c]), minimum) { return false }
+  require cells.size >= 1
+  require cells.all(
+    rows => rows.size == last.row + 1 and rows.all(row => row.size == last.column + 1)
+  )
+  claim if result { has_safe_lines(cells, last, minimum) }
+
+  for t, rows in cells {
+    invariant every earlier in cells[..t] {
+      every c in 0..=last.column { is_safe_line(earlier.map(row => row[c]), minimum) }
+    }
+
+    for column in 0..last.column + 1 {
+      invariant every c in 0..column { is_safe_line(rows.map(row => row[c]), minimum) }
+
+      if not is_safe(rows.map(row => row[column]), minimum) { return false }
     }
   }
 
-  every r in 0..=last.row {
-    every c in 0..=last.column { is_safe(cells.map(rows => rows[r][c]), minimum) }
+  for row in 0..last.row + 1 {
+    invariant every r in 0..row {
+      every c in 0..=last.column { is_safe_line(cells.map(rows => rows[r][c]), minimum) }
+    }
+
+    for column in 0..last.column + 1 {
+      invariant every c in 0..column { is_safe_line(cells.map(rows => rows[row][c]), minimum) }
+
+      if not is_safe(cells.map(rows => rows[row][column]), minimum) { return false }
+    }
   }
+
+  cells.all(rows => rows.all(row => is_safe(row, minimum)))
 }
 
 fn is_safe(line: [Int?], minimum: Minimum) -> Bool {
+  claim if result { is_safe_line(line, minimum) }
+
   line.count(cell => cell is none) != 1 and headroom.leaves_enough(line, minimum)
 }
 
 // Lists one table's small counts and then its further blanks, each in reading order.
 fn blanks_in(table: Size, counts: Stack, minimum: Int, further: Map<Place, Place>) -> List<Blank> {
-  var small = List<Blank>(), protective = List<Blank>()
-  for row in 0..counts.last.row + 1 {
-    for column in 0..counts.last.column + 1 {
-      place = Place { table, row, column }
-      if is_small(counts.at(place), minimum) {
-        small.push(:small(Cell { row, column }))
-      } else if further.get(place) is some(other) {
-        protects = SmallCount { table: other.table, row: other.row, column: other.column }
-        protective.push(:protective(Protection { row, column, protects }))
+  require table <= counts.last.table
+  claim every cell: Cell {
+    place = place_in(table, cell)
+    result.count(blank => blank.cell() == cell)
+      == if counts.has(place) {
+        Int(is_small(counts.at(place), minimum)) + Int(further.has(place))
+      } else {
+        0
       }
+  }
+
+  claim every blank in result {
+    match blank {
+      :small(cell) =>
+        counts.has(place_in(table, cell)) and is_small(counts.at(place_in(table, cell)), minimum)
+      :protective(Protection { row, column, protects }) => further.get(Place { table, row, column })
+          is some(other)
+        and protects == SmallCount { table: other.table, row: other.row, column: other.column }
+    }
+  }
+
+  cells = grid.cells_of(counts.last.row + 1, counts.last.column + 1)
+  var small = List<Blank>(), protective = List<Blank>()
+  for at, cell in cells {
+    invariant every each: Cell {
+      small.count(blank => blank.cell() == each)
+        == if counts.has(place_in(table, each))
+            and is_small(counts.at(place_in(table, each)), minimum) {
+              cells[..at].count_of(each)
+            } else {
+              0
+            }
+    }
+
+    invariant every each: Cell {
+      protective.count(blank => blank.cell() == each)
+        == if further.has(place_in(table, each)) { cells[..at].count_of(each) } else { 0 }
+    }
+
+    if is_small(counts.at(place_in(table, cell)), minimum) { small.push(:small(cell)) }
+    if further.get(place_in(table, cell)) is some(other) {
+      protects = SmallCount { table: other.table, row: other.row, column: other.column }
+      protective.push(:protective(Protection { row: cell.row, column: cell.column, protects }))
     }
   }
 
   small + protective
+}
+
+fn place_in(table: Size, cell: Cell) -> Place {
+  Place { table, row: cell.row, column: cell.column }
 }

@@ -106,12 +106,12 @@ fn truth_of(parts: [List<List<Count>>]) -> Figures {
   set_reader.true_figures(parts.map(rows => rows.map(row => row.map(count => Int(count)))))
 }
 
-fn cells_of(tables: [Publication]) -> Public { tables.map(each => each.public.cells) }
+fn public_of(tables: [Publication]) -> Public { tables.map(each => each.public.cells) }
 
 // Checks every rule for a set's blanks against the plain reader, and returns its tables.
 fn checked(parts: [List<List<Count>>], minimum: Int = 5) -> List<Publication> {
   tables = published(set_line(parts, minimum))
-  (truth, public) = (truth_of(parts), cells_of(tables))
+  (truth, public) = (truth_of(parts), public_of(tables))
   for t, rows in truth {
     var small = List<Cell>(), further = List<Cell>()
     for row, counts in rows {
@@ -172,7 +172,7 @@ test "an ordinary set takes 13 further blanks for its 12 small counts, and none 
     [[42, 138, 86], [20, 39, 22], [10, 23, 17], [5, 11, 7]],
     [[191, 483, 254], [58, 141, 99], [35, 99, 41], [13, 55, 31]],
   ])
-  expect protective_count(tables) == 13 and set_reader.blanks(cells_of(tables)).size == 12 + 13
+  expect protective_count(tables) == 13 and set_reader.blanks(public_of(tables)).size == 12 + 13
   expect tables[4].internal.blanks.is_empty()
 }
 
@@ -190,7 +190,7 @@ test "in sets this small, every further blank is needed by the count that it nam
     for t, table in tables {
       for blank in table.internal.blanks {
         :protective(Protection { row, column, protects }) = blank else continue
-        var public = cells_of(tables)
+        var public = public_of(tables)
         public[t][row][column] = truth[t][row][column]
         small =
           (Int(protects.table else panic("no table")), Int(protects.row), Int(protects.column))

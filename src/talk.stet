@@ -78,14 +78,27 @@ pub proof fn reasons_never_show_in_a_frame(a: Request, b: Request) {
   publish.reasons_never_show(a, b)
 }
 
+// The same goes for `set_publish.reasons_never_show`, since a public frame has only its table.
+pub proof fn public_frame_ignores_reasons(a: Publication, b: Publication) {
+  require a.public == b.public
+  claim frames_for(a).parts('\n')[0] == frames_for(b).parts('\n')[0]
+}
+
 pub fn handle_connection(edit connection: listener.Connection) {
-  // All that's sent is the answer to the table that was last read, or a refusal if it wasn't valid.
+  // All that's sent is the answer to the table that was last read. If that line wasn't a valid
+  // table, it's a refusal, or else a table of a set, of which `answer_set` says more.
   claim before listener.Connection.send_while_reading(_, sent, _) {
     (last json.decode_strict<Request>(_) returned request
         and any answer(asked) returned frames { asked == request and sent == frames })
       or (not (last json.decode_strict<Request>(_) returned _)
         and last error_line(_) returned refusal
         and sent == refusal)
+      or (not (last json.decode_strict<Request>(_) returned _)
+        and last set_request.decode(_) returned set
+        and any publish_set(asked) returned tables {
+          asked == set
+            and any frames_for(table) returned frames { tables.has(table) and sent == frames }
+        })
   }
 
   claim never uses network.io except [
@@ -130,6 +143,27 @@ pub fn handle_connection(edit connection: listener.Connection) {
 }
 
 fn answer_set(edit connection: listener.Connection, line: [u8], address_tenant: Int) {
+  // A set that isn't valid gets just a refusal. Any other gets just its tables' frames, in order.
+  claim before listener.Connection.send_while_reading(_, sent, _) {
+    earlier = listener.Connection.send_while_reading.calls.size
+    (last set_request.decode(line) returned set
+        and last frames_for(table) returned frames
+        and sent == frames
+        and any publish_set(asked) returned tables {
+          asked == set and earlier < tables.size and table == tables[earlier]
+        })
+      or (not (set_request.decode(_) returned _)
+        and earlier == 0
+        and last error_line(_) returned refusal
+        and sent == refusal)
+  }
+
+  claim if succeeds {
+    every publish_set(_) returned tables {
+      listener.Connection.send_while_reading.calls.size == tables.size
+    }
+  }
+
   set = set_request.decode(line) catch e {
     connection.send_while_reading(error_line(e.message), max_read_ahead)
     return
@@ -142,7 +176,9 @@ fn answer_set(edit connection: listener.Connection, line: [u8], address_tenant: 
 
   // Each table repeats the labels, so a short line can have a reply of over 100 MB. It's written a
   // table at a time, and other connections get their turns in between.
-  for table in take tables {
+  for at, table in tables {
+    invariant listener.Connection.send_while_reading.calls.size == at
+
     connection.send_while_reading(frames_for(table), max_read_ahead)
     if not tasks.yield_now() { fail listener.EndReason.draining }
   }
