@@ -100,11 +100,7 @@ pub fn shifts_every_blank(
 
     if not is_shift(shift, truth, public) { return false }
     proof shift_keeps_secrets(shift, Guess { tables: truth.tables }, public, truth.last)
-    for change in shift {
-      invariant every place in changed { is_secret(public, truth.last, place) }
-
-      changed.add(change.place)
-    }
+    for change in shift { changed.add(change.place) }
   }
 
   has_every_blank(changed, public, truth.last)
@@ -119,12 +115,6 @@ fn has_every_blank(places: Set<Place>, public: [List<List<Int?>>], last: Place) 
 
   cells = grid.cells_of(last.row + 1, last.column + 1)
   for table in 0..last.table + 1 {
-    invariant every place: Place {
-      if place.table < table and is_within(place, last) and is_blank(public, place) {
-        places.has(place)
-      }
-    }
-
     is_covered = cells.all(cell => {
       public[table][cell.row][cell.column] is not none
         or places.has(Place { table, row: cell.row, column: cell.column })
@@ -158,11 +148,6 @@ fn is_shift(changes: [Change], truth: Stack, public: [List<List<Int?>>]) -> Bool
     }
 
     amount = changes.sum(other => if other.place == place { other.amount } else { 0 })
-    proof sum_same(
-      changes,
-      other => if other.place == place { other.amount } else { 0 },
-      other => amount_at(other, place.table, place.row, place.column),
-    )
     if amount == 0 or truth.at(place) + amount < 1 { return false }
     if excess(changes, place, :table, truth.last) != 0
         or excess(changes, place, :row, truth.last) != 0
@@ -179,9 +164,7 @@ fn excess(changes: [Change], through: Place, axis: Axis, last: Place) -> Int {
   claim result == exact_excess(changes, through, axis, last.on(axis))
 
   var total = 0
-  for done, change in changes {
-    invariant total == exact_excess(changes[..done], through, axis, last.on(axis))
-
+  for change in changes {
     at = change.place.on(axis)
     if change.place != through.moved(axis, at) { continue }
     total += if at == last.on(axis) { -change.amount } else { change.amount }

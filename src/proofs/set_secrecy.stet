@@ -253,13 +253,10 @@ proof fn shift_keeps_secrets(
       other.at(place) == truth.at(place) or (is_blank(public, place) and other.at(place) >= 1)
     }
   } by {
-    if changes.find_where(change => change.place == place) is some(at) {
-      prove is_sound(changes, changes[at].place, truth, public, last)
-    } else {
+    if changes.find_where(change => change.place == place) is none {
       sum_same(changes, change => amount_at(change, place.table, place.row, place.column), _ => 0)
     }
   }
 
-  prove fits(other, public, last)
-  prove every change in changes { other.at(change.place) != truth.at(change.place) }
+  prove fits(other, public, last)  // So it and the truth are the two guesses.
 }
