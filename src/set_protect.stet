@@ -70,7 +70,7 @@ type Plan {
   covers: List<Cover?> = [],  // One that has been replaced is none, so that the rest don't move.
   covers_at: List<List<Size>>,  // The covers that use each figure, or did.
   uses: List<Int>,  // How many covers use each figure.
-  needed_by: Map<Spot, Spot> = Map(),  // The small count that kept a blank from being given back.
+  needed_by: Map<Spot, Size> = Map(),  // The need that kept each blank from being given back.
   effort_left: Int = 0,
 }
 
@@ -153,15 +153,15 @@ fn Plan.give_back(edit self, effort: Int, may_trade: Bool) {
   further = List.filled_by(@uses.size, spot => Int(spot)).filter(spot => @is_further(spot))
   for at, spot in reverse further.sorted_by(spot => @board.figures[spot].loss) {
     if @effort_left <= 0 { return }
-    if @is_further(spot) and @do_without(spot, @effort_left / (at + 1), may_trade) is some(small) {
-      @needed_by[spot] = small
+    if @is_further(spot) and @do_without(spot, @effort_left / (at + 1), may_trade) is some(need) {
+      @needed_by[spot] = need
     }
   }
 }
 
 // Replaces the covers that use a further blank. If it can't, it changes nothing, and returns the
-// small count that it found no other cover for.
-fn Plan.do_without(edit self, blank: Spot, effort: Int, may_trade: Bool) -> Spot? {
+// need that it found no other cover for.
+fn Plan.do_without(edit self, blank: Spot, effort: Int, may_trade: Bool) -> Size? {
   old_steps = @covers_at[blank].filter_map(at => @covers[at]).flat_map(cover => cover.steps)
   unused = @release(old_steps)
   var limit = any_loss
@@ -180,7 +180,7 @@ fn Plan.do_without(edit self, blank: Spot, effort: Int, may_trade: Bool) -> Spot
     Shift { price, steps } = take found else {
       @hold(old_steps)
       @settle(@release(new_covers.flat_map(cover => cover.steps)))
-      return @needs[need].small
+      return need
     }
 
     limit = limit.minus(price)
@@ -216,6 +216,10 @@ fn Plan.patched_for(edit self, need: Size, effort: Int) -> Shift? {
   found
 }
 
+fn Plan.meets(self, cover: Cover, need: Size) -> Bool {
+  cover.steps.any(step => @needs_at[step.spot].has(need))
+}
+
 fn Plan.choice(self) -> Choice {
   figures = @board.figures
   covers = @covers.filter_map(cover => cover)
@@ -223,7 +227,13 @@ fn Plan.choice(self) -> Choice {
   for cover in covers {
     for Step { spot, .. } in cover.steps {
       if @is_small[spot] { continue }
-      further[figures[spot].place] = figures[@needed_by.get(spot) else cover.protects].place
+
+      // A search that was short of effort may have missed a cover that the need has found since.
+      if @needed_by.get(spot) is some(need) and @meets(cover, need) {
+        further[figures[spot].place] = figures[@needs[need].small].place
+      } else if not further.has(figures[spot].place) {
+        further[figures[spot].place] = figures[cover.protects].place
+      }
     }
   }
 

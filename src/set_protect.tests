@@ -44,3 +44,30 @@ test "each pass keeps every count covered and never loses readers more, whatever
 
   if effort == full_effort { expect gains[0] > 50 and gains[1] > 10 }
 }
+
+test "a further blank is in a shift with the count that it names, or with a cell of its tight line" {
+  effort = each(0, 3_000, 10_000, 30_000, 100_000)
+  var rng = random.new(12)
+  for _ in 0..300 {
+    counts = samples.stack_of(samples.random_parts(edit rng, 6, 6))
+    order: List<Size> = List.filled_by(counts.tables.size, at => at)
+    Choice { further, shifts } = choose(counts, counts, order, 5, effort)
+    for blank, small in further {
+      helpers = Set.of([small] + tight_lines_through(counts, small))
+      expect shifts.any(shift => {
+        shift.any(change => change.place == blank)
+          and shift.any(change => helpers.has(change.place))
+      })
+    }
+  }
+}
+
+// The places in those of this place's lines whose small counts would be plainly small by
+// themselves.
+fn tight_lines_through(counts: Stack, place: Place) -> List<Place> {
+  stack.Axis.all.flat_map(axis => {
+    line = List.filled_by(counts.last.on(axis) + 1, at => place.moved(axis, at))
+    small = line.map(each => counts.at(each)).filter(count => 0 < count < 5)
+    if small.sum() - (small.size - 1) < 5 { line } else { [] }
+  })
+}
