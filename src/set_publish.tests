@@ -90,6 +90,18 @@ test "a set gets the same blanks and reasons in any order, even if some parts ar
   }
 }
 
+test "renaming the parts doesn't change their blanks, if no two have the same counts" {
+  var rng = random.new(14)
+  for _ in 0..200 {
+    parts = samples.random_parts(edit rng, 5, 4)
+    if Set.of(parts).size < parts.size { continue }
+
+    // The names go by position, so this gives each part another's.
+    renamed = pictures(set_line(parts.reversed()))
+    expect pictures(set_line(parts)) == renamed[..parts.size].reversed() + renamed[parts.size..]
+  }
+}
+
 // Each region's cells, and the region and position of the count that each further blank protects.
 fn by_name(tables: [Publication]) -> Map<Text, (List<List<Int?>>, List<Text>)> {
   Map.of(tables, each => {
