@@ -20,11 +20,12 @@ These hold for each table of a set too. There a *line* is a row, a column, or on
 - Totals are blanked like any other cell when they're small. Otherwise a total is blanked only if no number of cells that aren't totals could take its place, or in a set, if the search finds none. Each figure of a set's whole is a total. Among totals, each is worth the sum of its cells' values.
 - Between covers of equal value, the one with fewer cells wins.
 - In a table that's sent alone, the blanks that hide exact counts are chosen first. If they keep rule 6, the table gets just those, so that it matches any copy that's already published.
+- A set is answered a table at a time, so a connection that's lost can leave an analyst with just the first tables.
 - Renaming a part doesn't change a set's blanks, unless another part has the same counts and values.
 - The public frame leaves out the minimum.
 - In a label, any Unicode space counts as a space, and Unicode's own hyphen and no-break hyphen count as hyphens. If a table has several labels that are refused, the error names the first.
 - The last line of a stream needs no line ending. An empty line isn't JSON, so it closes the connection. A connection that begins as HTTP is closed with no error frame.
 - An analyst can send 32 MiB ahead of reading the replies, or less if the server is short of memory. A connection that's silent or doesn't read for 60 seconds is closed.
 - A client that finds the server full gets an error frame, and its connection is closed. A client that's slow to send its first table can lose its place to a newcomer in the same way, usually after 5 seconds.
-- A large table waits if the server is short of memory. If the analyst has already closed their sending side, they're told that the server is full instead.
-- At SIGTERM, tables that have fully arrived get about 20 seconds to be answered.
+- A large table or set waits if the server is short of memory. If the analyst has already closed their sending side, they're told that the server is full instead.
+- At SIGTERM, tables and sets that have fully arrived get about 20 seconds to be answered.

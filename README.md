@@ -1,6 +1,6 @@
 # Small Counts Withheld
 
-A TCP server that makes statistical tables safe to publish. It adds each table's totals, blanks the counts below the analyst's minimum, and blanks further cells wherever the totals would give one away or show it to be small, preferring those of least value to readers.
+A TCP server that makes statistical tables safe to publish. It adds each table's totals, blanks the counts below the analyst's minimum, and blanks further cells wherever the totals would give one away or show it to be small, preferring those of least value to readers. Towns can be sent together with their county, as a set, so that one table doesn't give away another.
 
     stet build
     tmp/main --listen 127.0.0.1:9000
@@ -41,34 +41,59 @@ No blank's exact count follows from the totals. And going by any one row or colu
 These are the limits:
 - A reader who combines several rows and columns may still narrow a blank to a range below the minimum. A reader may also be able to tell that a blank is large.
 - The blanks may not hold against a reader who reasons from how they're chosen, or from the limit on a count. The same table always gets the same blanks.
-- Each table is protected alone. If a town's table is also published as part of a county's, or two tables share a total that only one of them blanks, a reader can subtract one from the other. In the same way, if a table was published with other blanks, even by an earlier version of this server, publishing it again can give a count away.
+- A table that isn't in a set is protected alone. If a town's table is also published as part of a county's, or two tables share a total that only one of them blanks, a reader can subtract one from the other. In the same way, if a table was published with other blanks, even by an earlier version of this server, publishing it again can give a count away.
 - A cell's value is just its count, or what's sent in `values`, and a total is worth more than any number of other cells. Small counts are protected one at a time, so the blanks may not be the very cheapest.
 
+## Sets
+To publish the same table for each town and for their county, send `parts` in place of `counts` and `values`. The line's `region` names the whole, and its `title`, `minimum`, `rows` and `columns` serve every table.
+
+    {"region":"Elk Valley","minimum":5,"rows":["Walk","Drive"],"columns":["15-24","25-64","65+"],"parts":[{"region":"Elkford","counts":[[2,50,9],[8,60,7]]},{"region":"Fernie","counts":[[20,80,30],[40,90,25]]}]}
+
+There are 2 to 1,000 parts, with at most 50,000 counts among them. Each has a `region`, `counts` and optionally `values`, as a table does, and the server adds them up to make the whole's table. No two parts may have the same name, or the whole's, and a part's name is refused if it would be as a label. Case, margins and invisible characters don't count. A set that isn't valid gets just one error frame, which gives the position of any part that's at fault, counted from 0, and its name.
+
+The reply is a `public` and an `internal` frame for each part, in the order sent, and then for the whole. There `protects` also has `table`, which is the position in the reply of the table with that small count, as in `{"table":0,"row":0,"column":0}`. A set gets the same blanks in whatever order its parts are listed, so if a connection closes before the whole's frames, it's safe to send the set again.
+
+One position, taken through every part and then the whole, is a *line* like a row or a column, with the whole's figure as its total. No line has exactly one blank, and none with a visible total shows a blank to be below the minimum. No blank's exact count follows from the totals, however a reader combines rows, columns and tables.
+
+Further cells are those of least value, from any table, and totals come last. Each figure of the whole is a total, worth the sum of the parts' values. Need is much harder to tell in a set, so this is all that holds:
+- Each further blank is part of a way to change the count at `protects` that a reader couldn't notice, or to change a larger count in a line that would show that one to be small. A set with no small count has no blank.
+- The server tries to give each further blank back, or to trade it for cheaper ones, starting with the totals. But it only has a fixed amount of effort, so a further blank may not be strictly needed, nor a total strictly the last resort. That's likelier in a larger set.
+
+An ordinary set takes from under a millisecond to a tenth of a second, and the slowest that we found took 5 seconds. Sets wait in line apart from tables, and apart from sets of a very different size.
+
+The limits on a table's blanks apply to a set's, and so do these:
+- **The parts must make up the whole without overlap,** so send any remainder as a part. The server can't check that.
+- A set is protected alone, with one level of parts. If its whole is also a part of a province's set, or one of its towns is in another set, a reader can compare the two.
+- **A set's tables may get other blanks than they would alone, and mustn't be published both ways.**
+
 ## What's proved, checked and tested
-**Proved,** of every table that's answered:
+**Proved,** of every table that's answered, alone or in a set:
 - No nonzero count below the minimum is published, even as a total.
 - Every published figure is the analyst's own or the true total, in its place and under its labels.
-- A 0 is always published, and a table with no small count or small total comes back whole.
+- A 0 is always published, and a table or a set with no small count or small total comes back whole. In a set, that's because it's checked each time, as below.
 - The public frame doesn't show a blank's reason. Two tables with the same names, the same cells blank and the same figures elsewhere get the same public frame, to the byte, whatever their hidden counts, minimums and values.
-- The internal frame lists each of the public table's blanks once, and no other cell. It calls a blank `small` just when it is, and `protects` always points to a small count.
-- The answer is two lines of JSON, which hold the public table and then its reasons. Until it's being closed, a connection is sent only the answer to the table that was last read from it, or an error frame if that wasn't valid.
+- The internal frame lists each of the public table's blanks once, and no other cell. It calls a blank `small` just when it is, and `protects` always points to a small count. In a set, this too rests on that check.
+- A table's answer is two lines of JSON, which hold the public table and then its reasons. A set's is those lines for each part in order, and then for the whole. Until it's being closed, a connection is sent only the answer to the table or the set that was last read from it, or an error frame if that wasn't valid.
 - The code that handles tables neither logs nor prints. That leaves out what the server library logs, which includes a panic's message.
 
-**Checked on every table,** by checks that are proved to miss nothing. If one failed, the connection would end and that table wouldn't be sent.
-- No row or column has exactly one blank, counting its total.
-- No blank's exact count follows from the totals, even across several rows and columns. For each blank, there are two tables of whole numbers that add up, have every published figure and at least 1 in every blank, and differ in that one. This check doesn't rely on the search that chooses the blanks.
-- No row or column with a visible total shows, by itself, that a blank is below the minimum. For each of its blanks, there's a way to fill in the line that adds up, with at least the minimum there and at least 1 in the others. This check doesn't rely on the search either.
+**Checked on every table and set,** by checks that are proved to miss nothing. If one failed, the connection would end and none of that table or set would be sent.
+- No row, column or other line of a set has exactly one blank, counting its total.
+- No blank's exact count follows from the totals, even across several rows and columns. For each blank, there are two tables of whole numbers that add up, have every published figure and at least 1 in every blank, and differ in that one. For a set's blank, there are two such sets, in which the parts also add up to the whole. This check doesn't rely on the search that chooses the blanks.
+- No row, column or other line of a set with a visible total shows, by itself, that a blank is below the minimum. For each of its blanks, there's a way to fill in the line that adds up, with at least the minimum there and at least 1 in the others. This check doesn't rely on the search either.
+- In a set, each further blank is neither 0 nor small, and names a small count.
 
 **Where the proofs stop:**
-- They begin once a line has been read as a table, and end when the reply is handed to the connection. Of the reading, they only say that a line is within the limit, and runs to a line ending or to the end of what has arrived. They trust Stet's JSON and server libraries.
-- They don't say that a valid table is answered at all, or that its blanks are few. If a table has a small count, blanking all but its zeros would satisfy them.
-- The two tables needn't have the same small cells, keep to the limit on a count, or be ones for which this server would choose these blanks. A reader who reasons about those things may learn more, including why a cell is blank.
+- They begin once a line has been read as a table or a set, and end when the reply is handed to the connection. Of the reading, they only say that a line is within the limit, and runs to a line ending or to the end of what has arrived. They trust Stet's JSON and server libraries.
+- They don't say that a valid table or set is answered at all, or that its blanks are few. If it has a small count, blanking all but its zeros would satisfy them.
+- The two tables or sets needn't have the same small cells, keep to the limit on a count, or be ones for which this server would choose these blanks. A reader who reasons about those things may learn more, including why a cell is blank.
 
 **Only tested:**
-- Valid tables pass all three checks, and so are answered, up to the largest size.
-- Every further blank is needed by the count at `protects`. That's tested against a reader who tries other tables and shares no code with the server, on tables of up to 16 by 16. The search's own idea of what can be worked out is compared with that reader up to 30 by 30.
-- No blanked total could be traded for cells that aren't totals. That's tested against the same reader, up to 12 by 12.
-- Each small count gets the cheapest cover, given the blanks before it, and so does each line that would show its blanks to be small. The most valuable needless blank is given back first.
-- If the blanks that hide a table's exact counts leave no such line, it gets just those.
-- The rest of splitting the stream into lines, that each line gets one reply, which tables and labels are refused, the error frame that's sent as a connection is closed, and that no count reaches the library's log.
-- Analysts who send at once or behind many slow tables, a full server, the 60-second limits, sending 32 MiB ahead, and shutdown.
+- Valid tables and sets pass all the checks, and so are answered, up to the largest size.
+- In a table that's sent alone, every further blank is needed by the count at `protects`. That's tested against a reader who tries other tables and shares no code with the server, on tables of up to 16 by 16. The search's own idea of what can be worked out is compared with that reader up to 30 by 30.
+- There, no blanked total could be traded for cells that aren't totals. That's tested against the same reader, up to 12 by 12.
+- There, each small count gets the cheapest cover, given the blanks before it, and so does each line that would show its blanks to be small. The most valuable needless blank is given back first.
+- If the blanks that hide a lone table's exact counts leave no such line, it gets just those.
+- A set gets the same blanks in any order of its parts.
+- A set's further blanks are cheap, and each helps the count at `protects`. In 600 drawn sets of up to 4 parts of 3 by 3, that count needed every one, against a reader who shares no code with the server and tries counts within 1 of the truth.
+- The rest of splitting the stream into lines, that each line gets one reply, which tables, sets, names and labels are refused, the error frame that's sent as a connection is closed, and that no count reaches the library's log.
+- Analysts who send at once or behind many slow tables or sets, a full server, the 60-second limits, sending 32 MiB ahead, and shutdown.
