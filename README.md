@@ -70,7 +70,7 @@ The limits on a table's blanks apply to a set's, and so do these:
 **Proved,** of every table that's answered, alone or in a set:
 - No nonzero count below the minimum is published, even as a total.
 - Every published figure is the analyst's own or the true total, in its place and under its labels.
-- A 0 is always published, and a table or a set with no small count or small total comes back whole. In a set, that's because it's checked each time, as below.
+- A 0 is always published, and a lone table or an entire set with no small count or small total comes back with no blank. In a set, that's because it's checked each time, as below.
 - The public frame doesn't show a blank's reason. Two tables with the same names, the same cells blank and the same figures elsewhere get the same public frame, to the byte, whatever their hidden counts, minimums and values.
 - The internal frame lists each of the public table's blanks once, and no other cell. It calls a blank `small` just when it is, and `protects` always points to a small count. In a set, this too rests on that check.
 - A table's answer is two lines of JSON, which hold the public table and then its reasons. A set's is those lines for each part in order, and then for the whole. Until it's being closed, a connection is sent only the answer to the table or the set that was last read from it, or an error frame if that wasn't valid.
