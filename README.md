@@ -59,7 +59,7 @@ Further cells are those of least value, from any table, and totals come last. Ea
 - Each further blank is part of a way to change the count at `protects` that a reader couldn't notice, or to change a larger count in a line that would show that one to be small. A set with no small count has no blank.
 - The server tries to give each further blank back, or to trade it for cheaper ones, starting with the totals. But it only has a fixed amount of effort, so a further blank may not be strictly needed, nor a total strictly the last resort. That's likelier in a larger set.
 
-An ordinary set takes from under a millisecond to a tenth of a second, and the slowest that we found took 5 seconds. Sets wait in line apart from tables, and apart from sets of a very different size.
+An ordinary set takes from under a millisecond to a tenth of a second, and the slowest that we found took 3 to 6 seconds. Sets wait in line apart from tables, and apart from sets of a very different size.
 
 The limits on a table's blanks apply to a set's, and so do these:
 - **The parts must make up the whole without overlap,** so send any remainder as a part. The server can't check that.
