@@ -1,6 +1,6 @@
 # Notes
 ## Open questions
-- **When do two of a set's regions have "the same name"?** They're compared as labels are, so case, margins and invisible characters don't count, and "ELK VALLEY" is refused as a part of "Elk Valley". That's most likely one region sent twice, whose two tables could give each other away. The alternative is to compare bytes.
+- **What's the percentage of a published figure whose total is blank?** It's `null`, though the ticket asks for each figure's. A reader could divide to get the total back: if 30 is 93.8%, the total is 32, and the row's other blank is 2. That would break rule 3. A 0 there still gets 0, which is true of any blank total. The alternative is to blank more cells when percentages are asked for, which the ticket rules out.
 
 ## Rules that must always hold
 These hold for each table of a set too. There a *line* is a row, a column, or one position taken through every part and then the whole, whose figure is its total.
@@ -14,6 +14,9 @@ These hold for each table of a set too. There a *line* is a row, a column, or on
 7. Readers lose nothing without cause: every further blank is needed. Without it, the small count that it protects could be worked out, or would break rule 6 once a reader had filled in the blanks that could. In a set, a further blank needn't be strictly needed, but it's blanked for the sake of the small count that it protects, and a set with no small count has no blank.
 8. No table is published with a label that reads as a total's, by the rule in README.md. Nor is a part with such a name.
 9. A set gets the same blanks in whatever order its parts are listed.
+10. Every percentage that's given is the true one, rounded to one decimal place with halves going up.
+11. Percentages tell a reader nothing that the public cells don't.
+12. Asking for percentages changes nothing else in the reply.
 
 ## Other rules
 - A 0 is never blanked, since readers often know that a cell has to be empty. So two 1s in a row don't protect each other: blanks that add up to 2 are both 1.
@@ -22,7 +25,8 @@ These hold for each table of a set too. There a *line* is a row, a column, or on
 - In a table that's sent alone, the blanks that hide exact counts are chosen first. If they keep rule 6, the table gets just those, so that it matches any copy that's already published.
 - A set is answered a table at a time, so a connection that's lost can leave an analyst with just the first tables.
 - Renaming a part doesn't change a set's blanks, unless another part has the same counts and values.
-- The public frame leaves out the minimum.
+- The public frame leaves out the minimum, and doesn't repeat `percent_of`.
+- A part with a `percent_of` of its own is refused, even if that's `null`.
 - In a label, any Unicode space counts as a space, and Unicode's own hyphen and no-break hyphen count as hyphens. If a table has several labels that are refused, the error names the first.
 - The last line of a stream needs no line ending. An empty line isn't JSON, so it closes the connection. A connection that begins as HTTP is closed with no error frame.
 - An analyst can send 32 MiB ahead of reading the replies, or less if the server is short of memory. A connection that's silent or doesn't read for 60 seconds is closed.
