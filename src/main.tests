@@ -1,4 +1,5 @@
 // These tests run the real main on a simulated network and clock.
+import json
 import tasks
 import server/scenarios { checkpoint, send_sigterm, wait, write_bytes }
 import ./samples { elk_valley }
@@ -183,6 +184,68 @@ test "a set that isn't valid gets just an error frame, and the stream goes on" w
     frames = send("a", elk_valley.replace(good, bad) + "\n" + one_count("Fox", 8))
     expect frames[0].starts_with(`{"frame":"error",`) and frames[0].contains(message)
     expect frames[1..] == unblanked("Fox", 8)
+  })
+}
+
+// The line for a table with these counts, and a minimum of 5.
+fn table_line(counts: List<List<Int>>) -> Text {
+  json.object()
+    .put("region", "Elk")
+    .put("minimum", 5)
+    .put("rows", List.filled_by(counts.size, at => "row {at}"))
+    .put("columns", List.filled_by(counts[0].size, at => "column {at}"))
+    .put("counts", counts)
+    .finish()
+}
+
+fn with_percent_of(line: Str, value: Str) -> Text {
+  line.replace(`"minimum"`, "\"percent_of\":{value},\"minimum\"") + "\n"
+}
+
+// The public frame with these percentages at its end, where x is a null.
+fn with_percents(frame: Str, percents: Str) -> Text {
+  frame.trim_suffix("}") + `,"percents":` + percents.replace("x", "null") + "}"
+}
+
+fn expect_percents(counts: List<List<Int>>, percent_of: Str, percents: Str) {
+  usual = send("a", table_line(counts) + "\n")
+  expect send("a", with_percent_of(table_line(counts), json.quote(percent_of)))
+    == [with_percents(usual[0], percents), usual[1]]
+}
+
+test "percentages come after a table's cells, and change nothing else" with scenarios {
+  with_server(() => {
+    elkford: List<List<Int>> = [[2, 50, 9], [8, 60, 7]]
+    expect_percents(elkford, "row", "[[x,82.0,x,100.0],[x,80.0,x,100.0],[7.4,80.9,11.8,100.0]]")
+    expect_percents(
+      elkford,
+      "column",
+      "[[x,45.5,x,44.9],[x,54.5,x,55.1],[100.0,100.0,100.0,100.0]]",
+    )
+    expect_percents(
+      [[23, 57], [0, 0], [0, 20]],
+      "row",
+      "[[28.8,71.3,100.0],[x,x,x],[0.0,100.0,100.0],[23.0,77.0,100.0]]",
+    )
+    expect_percents([[5, 1_000_000_000]], "row", "[[0.0,100.0,100.0],[0.0,100.0,100.0]]")
+    expect_percents([[0]], "column", "[[x,x],[x,x]]")
+  })
+}
+
+test "a percent_of that's null is the same as none" with scenarios {
+  line = table_line([[2, 50, 9], [8, 60, 7]])
+  with_server(() => {
+    expect send("a", with_percent_of(line, "null")) == send("a", line + "\n")
+  })
+}
+
+test "any other percent_of is refused by name, and the stream goes on" with scenarios {
+  line = table_line([[7]])
+  value = each(`"rows"`, `"Row"`, "true", "0", `""`, `["row"]`, `{"row":null}`)
+  refusal: Text = `{"frame":"error","message":"\"percent_of\": must be row or column"}`
+  with_server(() => {
+    expect send("a", with_percent_of(line, value) + one_count("Fox", 8))
+      == [refusal] + unblanked("Fox", 8)
   })
 }
 

@@ -3,6 +3,7 @@ import json { Json }
 import ./drift
 import ./grid { Cell, Grid, true_figure }
 import ./headroom { has_headroom }
+import ./percent { Percent, percents_for }
 import ./protect
 import ./reasons { Reasons }
 import ./request { Label, Request, total_label }
@@ -16,6 +17,7 @@ pub data PublicTable is Json {
   rows: List<Text>,
   columns: List<Text>,
   cells: List<List<Int?>>,
+  percents: List<List<Percent?>>? = none,
 }
 
 pub data Publication { public: PublicTable, internal: Reasons }
@@ -73,6 +75,9 @@ pub fn publish(request: Request) -> Publication {
     has_headroom(result.public.cells.map(row => row[c]), request.minimum)
   }
 
+  // Any percentages are the right ones for the figures that are published.
+  claim percent.are_right(result.public.percents, result.public.cells, request.percent_of)
+
   // The reasons are for this table, and list its blanks once each, and no other cell.
   claim result.internal.region == request.region and result.internal.title == request.title
   claim result.internal.minimum == request.minimum
@@ -122,6 +127,7 @@ pub fn publish(request: Request) -> Publication {
     rows: with_total_label(request.rows),
     columns: with_total_label(request.columns),
     cells,
+    percents: percents_for(cells, request.percent_of),
   }
 
   Publication { public, internal: reasons.explain(request, small, further) }
@@ -155,6 +161,7 @@ pub spec fn is_labelled(public: [Text], sent: [Label]) -> Bool {
 // alike, whatever their hidden counts, minimums and values. So a blank doesn't show its reason.
 pub proof fn reasons_never_show(a: Request, b: Request) {
   require a.region == b.region, a.title == b.title, a.rows == b.rows, a.columns == b.columns
+  require a.percent_of == b.percent_of
   claim if publish(a) returns first and publish(b) returns second {
     if look_alike(a, first.public, b, second.public) { first.public == second.public }
   }

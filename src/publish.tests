@@ -232,3 +232,27 @@ test "tables whose blanks have opposite reasons are published alike" {
   expect json.encode(first.public) == json.encode(second.public)
   expect first.internal.blanks != second.internal.blanks
 }
+
+test "no percentage gives away a total that's blank" {
+  // If the 30 were shown to be 93.8%, its row's total would be 32, and the blank beside it 2.
+  request = request_for([[0, 0, 2], [30, 0, 2], [0, 30, 9], [0, 30, 1]], 5)
+  public = publish(Request { ..request, percent_of: :row }).public
+  expect public.cells[1] == [30, 0, none, none]
+  expect public.percents is some(rows) and rows[1] == [none, 0, none, none]
+
+  turned = request_for([[0, 30, 0, 0], [0, 0, 30, 30], [2, 2, 9, 1]], 5)
+  expect publish(Request { ..turned, percent_of: :column }).public.percents is some(percents)
+    and percents.map(row => row[1]) == [none, 0, none, none]
+}
+
+test "asking for percentages changes nothing else about a table" {
+  var rng = random.new(17)
+  for _ in 0..500 {
+    request = request_for(samples.random_counts(edit rng, 6), 5)
+    for percent_of in percent.PercentOf.all {
+      var made = publish(Request { ..request, percent_of })
+      expect made.public.percents.take() is not none
+      expect made == publish(request)
+    }
+  }
+}

@@ -1,6 +1,7 @@
 // The table that an analyst sends, and what makes one valid.
 import json { Json }
 import unicode
+import ./percent { PercentOf }
 
 const max_labels = 1_000
 pub const max_cells = 50_000
@@ -51,6 +52,7 @@ pub data Request is Json {
   columns: Labels,
   counts: List<List<Count>>,
   values: List<List<Count>>? = none,  // What each cell is worth to readers, if not its count.
+  percent_of: PercentOf? = none,
 }
   where rows.size * columns.size <= max_cells, "a table can have at most 50000 counts",
     has_shape(counts, rows.size, columns.size),

@@ -67,6 +67,7 @@ fn frames_for(take table: Publication) -> Text {
 // bytes.
 pub proof fn reasons_never_show_in_a_frame(a: Request, b: Request) {
   require a.region == b.region, a.title == b.title, a.rows == b.rows, a.columns == b.columns
+  require a.percent_of == b.percent_of
   claim if answer(a) returns first and answer(b) returns second {
     if publish.publish(a) returns made_a
         and publish.publish(b) returns made_b
