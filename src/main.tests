@@ -178,6 +178,7 @@ test "a set that isn't valid gets just an error frame, and the stream goes on" w
     ("Fernie", "Elk Valley", "parts[1].region"),
     ("Fernie", "Total - Elk Valley", "parts[1].region"),
     (`"Fernie"`, `"Fernie","region":"Fernie"`, "parts[1]"),
+    (`"Fernie"`, `"Fernie","percent_of":"row"`, "parts[1].percent_of"),
     (`,"parts"` + (elk_valley.cut_text(`"parts"`).1 else ""), "}", "counts"),
   )
   with_server(() => {
@@ -232,15 +233,29 @@ test "percentages come after a table's cells, and change nothing else" with scen
   })
 }
 
+test "each table of a set gets percentages of its own totals, and nothing else changes"
+    with scenarios {
+  percents = [
+    "[[x,82.0,x,100.0],[x,80.0,x,100.0],[7.4,80.9,11.8,100.0]]",
+    "[[x,61.5,x,100.0],[x,58.1,x,100.0],[21.1,59.6,19.3,100.0]]",
+    "[[11.5,68.1,20.4,100.0],[20.9,65.2,13.9,100.0],[16.6,66.5,16.9,100.0]]",
+  ]
+  with_server(() => {
+    var expected = send("a", elk_valley + "\n")
+    for t, each in percents { expected[2 * t] = with_percents(expected[2 * t], each) }
+    expect send("a", with_percent_of(elk_valley, `"row"`)) == expected
+  })
+}
+
 test "a percent_of that's null is the same as none" with scenarios {
-  line = table_line([[2, 50, 9], [8, 60, 7]])
+  line = each(table_line([[2, 50, 9], [8, 60, 7]]), elk_valley)
   with_server(() => {
     expect send("a", with_percent_of(line, "null")) == send("a", line + "\n")
   })
 }
 
 test "any other percent_of is refused by name, and the stream goes on" with scenarios {
-  line = table_line([[7]])
+  line = each(table_line([[7]]), elk_valley)
   value = each(`"rows"`, `"Row"`, "true", "0", `""`, `["row"]`, `{"row":null}`)
   refusal: Text = `{"frame":"error","message":"\"percent_of\": must be row or column"}`
   with_server(() => {

@@ -17,7 +17,7 @@ pub data PublicTable is Json {
   rows: List<Text>,
   columns: List<Text>,
   cells: List<List<Int?>>,
-  percents: List<List<Percent?>>? = none,
+  percents: List<List<Percent?>>?,
 }
 
 pub data Publication { public: PublicTable, internal: Reasons }

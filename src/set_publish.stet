@@ -1,6 +1,7 @@
 // Makes the tables of a set that may be published, and the reasons that go beside each.
 import ./grid { Cell }
 import ./headroom { has_headroom }
+import ./percent { percents_for }
 import ./publish { PublicTable, Publication, is_blank, is_labelled, is_small, with_total_label }
 import ./reasons { Blank, Protection, Reasons, SmallCount }
 import ./request { Minimum }
@@ -32,6 +33,11 @@ pub fn publish_set(set: SetRequest) -> List<Publication> {
 
   claim every t, table in result { explains(set, t, table.public.cells, table.internal.blanks) }
 
+  // Any percentages are the right ones for the figures that their own table publishes.
+  claim every table in result {
+    percent.are_right(table.public.percents, table.public.cells, set.percent_of)
+  }
+
   counts = stack.with_whole(set.parts.map(part => part.counts), set.rows.size, set.columns.size)
   (further, cells) = checked_blanks(set, counts)
   tables = List.filled_by(cells.size, table => {
@@ -43,6 +49,7 @@ pub fn publish_set(set: SetRequest) -> List<Publication> {
         rows: with_total_label(set.rows),
         columns: with_total_label(set.columns),
         cells: cells[table],
+        percents: percents_for(cells[table], set.percent_of),
       },
       internal: Reasons {
         region,
@@ -149,7 +156,7 @@ spec fn explains(set: SetRequest, table: Int, cells: [List<Int?>], blanks: [Blan
 // figures elsewhere, it's published alike. So a blank doesn't show its reason.
 pub proof fn reasons_never_show(a: SetRequest, b: SetRequest, t: Size) {
   require a.region == b.region, a.title == b.title, a.rows == b.rows, a.columns == b.columns
-  require a.parts.size == b.parts.size, t <= a.parts.size
+  require a.parts.size == b.parts.size, t <= a.parts.size, a.percent_of == b.percent_of
   require if t < a.parts.size { a.parts[t].region == b.parts[t].region }
   claim if publish_set(a) returns first and publish_set(b) returns second {
     look_alike = every r in 0..=a.rows.size {

@@ -214,3 +214,28 @@ test "in sets this small, every further blank is needed by the count that it nam
 
   expect further > 3000 and needless == 0
 }
+
+test "percentages change nothing else about a set, and none gives away a total that's blank" {
+  percent_of = each("row", "column")
+  var rng = random.new(17), withheld = 0
+  for _ in 0..200 {
+    line = set_line(samples.random_parts(edit rng, 4, 4))
+    var tables = published(line.replace(`"parts"`, "\"percent_of\":\"{percent_of}\",\"parts\""))
+    for edit table in tables {
+      percents = table.public.percents.take() else panic("no percentages")
+      cells = table.public.cells
+      for r, row in cells {
+        for c, cell in row {
+          total = if percent_of == "row" { row[row.size - 1] } else { cells[cells.size - 1][c] }
+          if total is not none or cell == 0 { continue }
+          expect percents[r][c] is none
+          withheld += Int(cell is not none)
+        }
+      }
+    }
+
+    expect tables == published(line)
+  }
+
+  expect withheld > 20
+}

@@ -1,5 +1,6 @@
 // The set of tables that an analyst sends, such as the towns of a county, and what makes one valid.
 import json { Json }
+import ./percent { PercentOf }
 import ./request { Count, Label, Labels, Minimum, Name, as_read, has_shape, max_cells }
 
 const max_parts = 1_000
@@ -20,6 +21,7 @@ pub type SetRequest {
   pub readonly rows: Labels,
   pub readonly columns: Labels,
   pub readonly parts: Parts,
+  pub readonly percent_of: PercentOf?,
 }
   claim every part in @parts { has_shape(part.counts, @rows.size, @columns.size) }
 
@@ -31,6 +33,7 @@ data Sent is Json {
   rows: Labels,
   columns: Labels,
   parts: Parts,
+  percent_of: PercentOf? = none,
 } where parts.size * rows.size * columns.size <= max_cells, "a set can have at most 50000 counts"
 
 data AnyObject is Json { parts: json.RawJson? = none }
@@ -45,7 +48,9 @@ pub fn has_parts(line: [u8]) -> Bool {
 pub data InvalidSet { message: Text }
 
 pub fn decode(line: [u8]) -> SetRequest {
-  Sent { region, title, minimum, rows, columns, parts } = json.decode_strict<Sent>(line) catch e {
+  Sent { region, title, minimum, rows, columns, parts, percent_of } = json.decode_strict<Sent>(
+    line
+  ) catch e {
     fail InvalidSet { message: refusal_message(line, e) }
   }
 
@@ -69,7 +74,7 @@ pub fn decode(line: [u8]) -> SetRequest {
     }
   }
 
-  SetRequest { region, title, minimum, rows, columns, parts }
+  SetRequest { region, title, minimum, rows, columns, parts, percent_of }
 }
 
 fn fault_in(at: Size, part: Part, field: Str, reason: Str) -> InvalidSet {
@@ -79,8 +84,9 @@ fn fault_in(at: Size, part: Part, field: Str, reason: Str) -> InvalidSet {
 fn naming_part(message: Str, name: Str) -> Text { "{message} (the part is {json.quote(name)})" }
 
 fn refusal_message(line: [u8], error: json.Error) -> Text {
-  if part_at(line, error.path) is some(name) {
-    naming_part("{error}", name)
+  if part_at(line, error.path) is some(part) {
+    misplaced = "\"parts[{part.at}].percent_of\": must go beside minimum, and serves every table"
+    naming_part(if part.has_percent_of { misplaced } else { "{error}" }, part.name)
   } else if error.path == "counts" or error.path == "values" {
     "{json.quote(error.path)}: can't be sent beside parts, since the server adds those up"
   } else {
@@ -88,9 +94,13 @@ fn refusal_message(line: [u8], error: json.Error) -> Text {
   }
 }
 
-// The name of the part at a path such as "parts[2].counts", if the line has one there.
-fn part_at(line: [u8], path: Str) -> Name? {
-  index = try (try path.strip_prefix("parts[")).cut(']').0.to_int()
+data FaultyPart { at: Int, name: Name, has_percent_of: Bool }
+
+// The part at a path such as "parts[2].counts", if the line has one there with a name.
+fn part_at(line: [u8], path: Str) -> FaultyPart? {
+  at = try (try path.strip_prefix("parts[")).cut(']').0.to_int()
   sent = json.parse(line) catch _ { return none }
-  Name.of(try sent.at("parts").item(index).at("region").as_text())
+  part = sent.at("parts").item(at)
+  name = try Name.of(try part.at("region").as_text())
+  FaultyPart { at, name, has_percent_of: part.get("percent_of") is not none }
 }

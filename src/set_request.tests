@@ -28,6 +28,8 @@ test "a part that's at fault is given by its position and its name" {
     (counts + `,"values":[[1,2,3],[4,5,-6]]`, "parts[1].values[1][2]"),
     (counts + `,"minimum":3`, "parts[1]"),
     (counts + `,"parts":[]`, "parts[1]"),
+    (counts + `,"percent_of":"row"`, "parts[1].percent_of"),
+    (counts + `,"percent_of":null`, "parts[1].percent_of"),
   )
   message = refusal(elk_valley.replace(counts, bad)) else "accepted"
   expect message.starts_with("\"{path}\"") and message.ends_with(`(the part is "Fernie")`)
