@@ -1,5 +1,6 @@
 // Gives a public table's figures as percentages. It only looks at what's published, so it can't
 // give a blank away.
+import ./secrecy { Guess }
 
 // Whose total each figure is a percentage of.
 pub type PercentOf = row | column
@@ -57,4 +58,22 @@ spec fn is_right(percent: Percent?, figure: Int?, total: Int?) -> Bool {
 // The exact percentage is at most half a tenth below this one, and less than that above it.
 spec fn is_rounded(percent: Percent, part: Int, whole: Int) -> Bool {
   (2 * percent.units - 1) * whole <= 2000 * part < (2 * percent.units + 1) * whole
+}
+
+// Each percentage is true of every table that fits the public cells. So it's true of the real one,
+// and a reader can't use it to rule out any other.
+pub proof fn percents_rule_nothing_out(public: [List<Int?>], line: PercentOf, guess: Guess) {
+  require secrecy.fits(guess, public)
+  claim if percents_for(public, line) returns some(rows) {
+    every r, row in rows {
+      every c, percent in row {
+        total = match line {
+          :row => guess.at(r, guess.width - 1)
+          :column => guess.at(guess.rows.size - 1, c)
+        }
+
+        if percent is some(given) { is_rounded(given, guess.at(r, c), total) }
+      }
+    }
+  }
 }

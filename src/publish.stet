@@ -184,6 +184,18 @@ pub spec fn look_alike(
   }
 }
 
+pub proof fn percents_change_nothing_else(request: Request) {
+  claim if publish(request) returns asked
+      and publish(Request { ..request, percent_of: none }) returns usual {
+    differs_only_in_percents(asked, usual)
+  }
+}
+
+pub spec fn differs_only_in_percents(asked: Publication, usual: Publication) -> Bool {
+  usual.public == PublicTable { ..asked.public, percents: none }
+    and usual.internal == asked.internal
+}
+
 pub fn is_small(count: Int, minimum: Int) -> Bool { 0 < count < minimum }
 
 fn blanked(counts: Grid, minimum: Int, further: Map<Cell, Cell>) -> List<List<Int?>> {

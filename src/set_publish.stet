@@ -173,6 +173,14 @@ pub proof fn reasons_never_show(a: SetRequest, b: SetRequest, t: Size) {
   }
 }
 
+pub proof fn percents_change_nothing_else(a: SetRequest, b: SetRequest) {
+  require a.region == b.region, a.title == b.title, a.rows == b.rows, a.columns == b.columns
+  require a.minimum == b.minimum, a.parts == b.parts, b.percent_of is none
+  claim if publish_set(a) returns asked and publish_set(b) returns usual {
+    every t, table in asked { publish.differs_only_in_percents(table, usual[t]) }
+  }
+}
+
 // Returns the further blanks, and every table's public cells. The search is tested and not proved,
 // so nothing leaves on its word alone.
 fn checked_blanks(set: SetRequest, counts: Stack) -> (Map<Place, Place>, List<List<List<Int?>>>) {
