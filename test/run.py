@@ -10,6 +10,7 @@ import subprocess
 import time
 from concurrent.futures import ThreadPoolExecutor
 from contextlib import contextmanager
+from decimal import ROUND_HALF_UP, Decimal
 
 PORT = int(os.environ["PORT"])
 FULL = {"frame": "error", "message": "the server is full, so try again later"}
@@ -49,6 +50,18 @@ def frames(connection):
         return [json.loads(line) for line in stream]
 
 
+def true_percents(truth, cells, percent_of):
+    def percent(r, c):
+        total_r, total_c = (r, -1) if percent_of == "row" else (-1, c)
+        count, total = truth[r][c], truth[total_r][total_c]
+        gives_total_away = count > 0 and cells[total_r][total_c] is None
+        if cells[r][c] is None or total == 0 or gives_total_away:
+            return None
+        return float((Decimal(100 * count) / total).quantize(Decimal("0.1"), ROUND_HALF_UP))
+
+    return [[percent(r, c) for c in range(len(row))] for r, row in enumerate(truth)]
+
+
 def check(tables, replies):
     assert [frame["frame"] for frame in replies] == ["public", "internal"] * len(tables)
     for sent, public, internal in zip(tables, replies[::2], replies[1::2]):
@@ -72,6 +85,10 @@ def check(tables, replies):
             for c, cell in enumerate(row)
             if cell is None
         ]
+        if sent.get("percent_of"):
+            assert public["percents"] == true_percents(truth, cells, sent["percent_of"])
+        else:
+            assert "percents" not in public
 
 
 def round_trip(tables):
@@ -91,7 +108,7 @@ def test_largest_tables():
     largest["values"] = [[10**9] * 1000] * 50
     largest["rows"] = ["r" * 500] * 50
     largest["columns"] = ["c" * 500] * 1000
-    round_trip([largest])
+    round_trip([largest, {**largest, "percent_of": "row"}, {**largest, "percent_of": "column"}])
 
 
 def test_large_tables_that_are_mostly_zeros():
@@ -99,6 +116,15 @@ def test_large_tables_that_are_mostly_zeros():
     for height, width, zeros in [(223, 223, 400), (223, 223, 100), (1000, 50, 60), (50, 1000, 60)]:
         counts = [0] * zeros + [1, 1, 3, 9]
         round_trip([table(height, width, lambda: rng.choice(counts))])
+
+
+def test_percentages():
+    """Many of these totals are blank or 0, and many of the percentages end in a half."""
+    counts = [0, 0, 0, 0, 1, 3, 5, 11, 23, 57]
+    for percent_of in ["row", "column"]:
+        shapes = [(rng.randint(1, 5), rng.randint(1, 5)) for _ in range(1000)]
+        tables = [table(*shape, lambda: rng.choice(counts)) for shape in shapes]
+        round_trip([{**each, "percent_of": percent_of} for each in tables])
 
 
 def test_over_the_limits():
@@ -243,6 +269,7 @@ def main():
     with running_server() as server:
         test_largest_tables()
         test_large_tables_that_are_mostly_zeros()
+        test_percentages()
         test_over_the_limits()
         test_long_stream_sent_before_any_reading()
         test_last_line_without_an_ending()

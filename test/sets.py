@@ -21,7 +21,8 @@ def check_set(sent, replies):
     counts = [part["counts"] for part in sent["parts"]]
     whole = [[sum(cell) for cell in zip(*rows)] for rows in zip(*counts)]
     tables = sent["parts"] + [{"region": sent["region"], "counts": whole}]
-    check([{**each, "minimum": sent["minimum"]} for each in tables], replies)
+    shared = {"minimum": sent["minimum"], "percent_of": sent.get("percent_of")}
+    check([{**each, **shared} for each in tables], replies)
     for rows in zip(*(public["cells"] for public in replies[::2])):
         for *line, total in zip(*rows):
             assert line.count(None) + (total is None) != 1
@@ -54,6 +55,12 @@ def test_largest_sets():
 
     [refusal] = frames(send(lines([table_set(3, 1000, 17, lambda: 1)])))
     assert "at most 50000 counts" in refusal["message"]
+
+
+def test_largest_sets_with_percentages():
+    counts = [0] * 10 + [3, 9, 10**9]
+    for shape, percent_of in [((1000, 50, 1), "column"), ((2, 1000, 25), "row")]:
+        answer({**table_set(*shape, lambda: rng.choice(counts)), "percent_of": percent_of})
 
 
 def test_order_of_a_set_that_uses_up_the_effort():
@@ -108,6 +115,7 @@ def test_set_outlasts_a_shutdown(server):
 
 with running_server() as server:
     test_largest_sets()
+    test_largest_sets_with_percentages()
     test_order_of_a_set_that_uses_up_the_effort()
     test_longest_reply()
     test_set_outlasts_a_shutdown(server)
