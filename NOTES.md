@@ -1,6 +1,6 @@
 # Notes
 ## Open questions
-- **What's the percentage of a published figure whose total is blank?** It's `null`, though the ticket asks for each figure's. A reader could divide to get the total back: if 30 is 93.8%, the total is 32, and the row's other blank is 2. That would break rule 3. A 0 there still gets 0, which is true of any blank total. The alternative is to blank more cells when percentages are asked for, which the ticket rules out.
+- **What's the percentage of a published figure whose total is blank?** It's `null`, though the ticket asks for each figure's. A reader could divide to get the total back: if 30 is 93.8%, the total is 32, and a blank beside the 30 is 2. That would break rule 3. A 0 there still gets 0, which is true of any blank total. The alternative is to blank more cells when percentages are asked for, which the ticket rules out.
 
 ## Rules that must always hold
 These hold for each table of a set too. There a *line* is a row, a column, or one position taken through every part and then the whole, whose figure is its total.

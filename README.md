@@ -28,12 +28,26 @@ Each table is answered in order, with a `public` frame and then an `internal` on
 | `rows`, `columns` | 1 to 1,000 labels each. Leave out totals and subtotals, since the server adds them |
 | `counts` | A list for each row, of whole numbers from 0 to 1,000,000,000. At most 50,000 in all |
 | `values`, optional | What each cell is worth to readers, in the same shape and range. Without it, a cell is worth its count |
+| `percent_of`, optional | `"row"` or `"column"`, to get [percentages](#percentages). `null` is the same as leaving it out |
 
 A name or a label has 1 to 500 bytes, and a line at most 4 MiB. A table that isn't valid, or has an unknown field, gets just `{"frame":"error","message":"…"}`, and the stream goes on. A line that's too long or isn't JSON gets that frame too, and closes the connection. If a connection closes before a table is answered, it's safe to send the table again.
 
 A row or column label is refused if it begins with "Total", "Totals", "Totaux", "Subtotal" or "Sous-total", and what comes next, after any spaces, is the label's end, a hyphen, an en or em dash, a comma, a colon or "(". Case, margins and invisible characters don't count, and a no-break space is a space. So "Total - Sex" gets an error frame that says which label it is, and "Total income under $10,000" is accepted. **A total under another name, such as "All ages", isn't noticed, and can give a blank away.**
 
 An ordinary table takes under a millisecond. The slowest that we found, with 50,000 counts that are mostly small, take several seconds. Addresses take turns, and so do small and large tables from one address, so a table only waits in line behind those of about its own size from the same address.
+
+## Percentages
+With `"percent_of":"row"` or `"percent_of":"column"`, the public frame also has `percents`, after `cells` and in the same shape. It gives each figure as a percentage of its row's total, or of its column's. Nothing else in the reply changes.
+
+    {"region":"Elkford","minimum":5,"percent_of":"row","rows":["Walk","Drive"],"columns":["15-24","25-64","65+"],"counts":[[2,50,9],[8,60,7]]}
+
+That gets this public frame:
+
+    {"frame":"public","region":"Elkford","rows":["Walk","Drive","Total"],"columns":["15-24","25-64","65+","Total"],"cells":[[null,50,null,61],[null,60,null,75],[10,110,16,136]],"percents":[[null,82.0,null,100.0],[null,80.0,null,100.0],[7.4,80.9,11.8,100.0]]}
+
+The Total row and the Total column are treated like any other. Each percentage is rounded alone to one decimal place, with halves going up, so they needn't add up to 100.
+
+A percentage is `null` for a blank, and where the total is 0. **It's also `null` for a published figure whose total is blank,** since a reader could divide to get that total back, and then subtract to find a small count. A 0 there still gets 0, which gives nothing away.
 
 ## What the blanks protect
 No blank's exact count follows from the totals. And going by any one row or column whose total is visible, each of its blanks could be as large as the minimum while the others are at least 1. So at a minimum of 5, two blanks add up to 6 or more, and three to 7 or more. That goes for the Total row and the Total column too.
@@ -45,7 +59,7 @@ These are the limits:
 - A cell's value is just its count, or what's sent in `values`, and a total is worth more than any number of other cells. Small counts are protected one at a time, so the blanks may not be the very cheapest.
 
 ## Sets
-To publish the same table for each town and for their county, send `parts` in place of `counts` and `values`. The line's `region` names the whole, and its `title`, `minimum`, `rows` and `columns` serve every table.
+To publish the same table for each town and for their county, send `parts` in place of `counts` and `values`. The line's `region` names the whole, and its `title`, `minimum`, `percent_of`, `rows` and `columns` serve every table. Each table's percentages are of its own totals.
 
     {"region":"Elk Valley","minimum":5,"rows":["Walk","Drive"],"columns":["15-24","25-64","65+"],"parts":[{"region":"Elkford","counts":[[2,50,9],[8,60,7]]},{"region":"Fernie","counts":[[20,80,30],[40,90,25]]}]}
 
@@ -71,7 +85,10 @@ The limits on a table's blanks apply to a set's, and so do these:
 - No nonzero count below the minimum is published, even as a total.
 - Every published figure is the analyst's own or the true total, in its place and under its labels.
 - A 0 is always published, and a lone table or an entire set with no small count or small total comes back with no blank. In a set, that's because it's checked each time, as below.
-- The public frame doesn't show a blank's reason. Two tables with the same names, the same cells blank and the same figures elsewhere get the same public frame, to the byte, whatever their hidden counts, minimums and values.
+- The public frame doesn't show a blank's reason. Two tables with the same names and `percent_of`, the same cells blank and the same figures elsewhere get the same public frame, to the byte, whatever their hidden counts, minimums and values.
+- There are percentages just when they're asked for, and they're `null` just where this page says. Every other is the true one, correctly rounded.
+- Percentages give nothing away. Each is just as true of any other table that adds up, with the same published figures and at least 1 in each blank.
+- If a table or a set is answered both with and without percentages, nothing else differs in its public tables or their reasons.
 - The internal frame lists each of the public table's blanks once, and no other cell. It calls a blank `small` just when it is, and `protects` always points to a small count. In a set, this too rests on that check.
 - A table's answer is two lines of JSON, which hold the public table and then its reasons. A set's is those lines for each part in order, and then for the whole. Until it's being closed, a connection is sent only the answer to the table or the set that was last read from it, or an error frame if that wasn't valid.
 - The code that handles tables neither logs nor prints. That leaves out what the server library logs, which includes a panic's message.
@@ -95,5 +112,5 @@ The limits on a table's blanks apply to a set's, and so do these:
 - If the blanks that hide a lone table's exact counts leave no such line, it gets just those.
 - A set gets the same blanks in any order of its parts.
 - A set's further blanks are cheap, and each helps the count at `protects`. In 600 drawn sets of up to 4 parts of 3 by 3, that count needed every one, against a reader who shares no code with the server and tries counts within 1 of the truth.
-- The rest of splitting the stream into lines, that each line gets one reply, which tables, sets, names and labels are refused, the error frame that's sent as a connection is closed, and that no count reaches the library's log.
+- The rest of splitting the stream into lines, that each line gets one reply, which tables, sets, names, labels and values of `percent_of` are refused, that `percents` comes after `cells` or is left out, the error frame that's sent as a connection is closed, and that no count reaches the library's log.
 - Analysts who send at once or behind many slow tables or sets, a full server, the 60-second limits, sending 32 MiB ahead, and shutdown.
