@@ -54,7 +54,7 @@ No blank's exact count follows from the totals. And going by any one row or colu
 
 These are the limits:
 - A reader who combines several rows and columns may still narrow a blank to a range below the minimum. A reader may also be able to tell that a blank is large.
-- The blanks may not hold against a reader who reasons from how they're chosen, or from the limit on a count. The same table always gets the same blanks.
+- The blanks may not hold against a reader who reasons from how they're chosen, or from the limit on a count. The same table always gets the same blanks, but **with its rows or columns in another order it may get others, so don't publish it both ways.**
 - A table that isn't in a set is protected alone. If a town's table is also published as part of a county's, or two tables share a total that only one of them blanks, a reader can subtract one from the other. In the same way, if a table was published with other blanks, even by an earlier version of this server, publishing it again can give a count away.
 - A cell's value is just its count, or what's sent in `values`, and a total is worth more than any number of other cells. Small counts are protected one at a time, so the blanks may not be the very cheapest.
 
@@ -84,13 +84,14 @@ The limits on a table's blanks apply to a set's, and so do these:
 **Proved,** of every table that's answered, alone or in a set:
 - No nonzero count below the minimum is published, even as a total.
 - Every published figure is the analyst's own or the true total, in its place and under its labels.
-- A 0 is always published, and a lone table or an entire set with no small count or small total comes back with no blank. In a set, that's because it's checked each time, as below.
-- The public frame doesn't show a blank's reason. Two tables with the same names and `percent_of`, the same cells blank and the same figures elsewhere get the same public frame, to the byte, whatever their hidden counts, minimums and values.
+- A 0 is always published. A lone table with no small count or small total comes back with no blank, and so does a set with none in any of its tables. For a set, this rests on the last check below.
+- The public frame doesn't mark a blank's reason, though its figures may still show that a blank is small or large. Two tables with the same names and `percent_of`, the same cells blank and the same figures elsewhere get the same public frame, to the byte, whatever their hidden counts, minimums and values.
 - There are percentages just when they're asked for, and they're `null` just where this page says. Every other is the true one, correctly rounded.
-- Percentages give nothing away. Each is just as true of any other table that adds up, with the same published figures and at least 1 in each blank.
+- Percentages give away nothing that the published figures don't. Each is just as true of any other table that adds up, with the same published figures and at least 1 in each blank.
 - If a table or a set is answered both with and without percentages, nothing else differs in its public tables or their reasons.
-- The internal frame lists each of the public table's blanks once, and no other cell. It calls a blank `small` just when it is, and `protects` always points to a small count. In a set, this too rests on that check.
-- A table's answer is two lines of JSON, which hold the public table and then its reasons. A set's is those lines for each part in order, and then for the whole. Until it's being closed, a connection is sent only the answer to the table or the set that was last read from it, or an error frame if that wasn't valid.
+- The internal frame lists each of the public table's blanks once, and no other cell. It calls a blank `small` just when it is, and `protects` always points to a small count. For a set, this too rests on the last check below.
+- A table's answer is two lines of JSON, which hold the public table and then its reasons. A set's is those lines for each part in order, and then for the whole.
+- Until it's being closed, a connection is sent only error frames and the answer to the table or the set that was last read from it. A line that's been read as a valid table is never called invalid. For a set, that's only tested.
 - The code that handles tables neither logs nor prints. That leaves out what the server library logs, which includes a panic's message.
 
 **Checked on every table and set,** by checks that are proved to miss nothing. If one failed, the connection would end and none of that table or set would be sent.
@@ -100,9 +101,9 @@ The limits on a table's blanks apply to a set's, and so do these:
 - In a set, each further blank is neither 0 nor small, and names a small count.
 
 **Where the proofs stop:**
-- They begin once a line has been read as a table or a set, and end when the reply is handed to the connection. Of the reading, they only say that a line is within the limit, and runs to a line ending or to the end of what has arrived. They trust Stet's JSON and server libraries.
+- They begin once a line has been read as a table or a set, and end when the reply is handed to the connection. Of the reading, they only say that a line is within the limit, and runs to a line ending or to the end of what has arrived. So it's only tested that the counts, the minimum and the other fields are the ones that were sent. The proofs trust Stet's JSON and server libraries.
 - They don't say that a valid table or set is answered at all, or that its blanks are few. If it has a small count, blanking all but its zeros would satisfy them.
-- The two tables or sets needn't have the same small cells, keep to the limit on a count, or be ones for which this server would choose these blanks. A reader who reasons about those things may learn more, including why a cell is blank.
+- A blank counts as hidden if the published figures allow two different counts there. A reader who also knows which cells are small, the limit on a count, or how this server chooses blanks may learn more, including why a cell is blank, or even its exact count.
 
 **Only tested:**
 - Valid tables and sets pass all the checks, and so are answered, up to the largest size.
