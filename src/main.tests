@@ -136,6 +136,51 @@ test "a label that doesn't begin as a total's does is accepted" with scenarios {
   })
 }
 
+test "a total that's padded with a NUL is refused, and the stream goes on" with scenarios {
+  sent = `{"region":"Elk","minimum":5,"rows":["Walk","Drive"],`
+    + `"columns":["Men","Women","Total\u0000"],"counts":[[2,50,52],[3,0,3]]}`
+  refusal = `{"frame":"error","message":"\"columns[2]\": leave out totals and subtotals, since `
+    + `the server adds the totals (the label is \"Total\\u0000\")"}`
+  with_server(() => {
+    expect send("a", sent + "\n" + one_count("Fox", 8)) == [refusal] + unblanked("Fox", 8)
+  })
+}
+
+// The message of a reply that's just an error frame.
+fn message_of(frames: [Text]) -> Text {
+  expect frames.size == 1
+  frame = json.parse(frames[0])
+  expect frame.at("frame").text() == "error"
+  frame.at("message").text()
+}
+
+test "a total is refused wherever it has a control character" with scenarios {
+  label = each(
+    "Total\u{1a}",
+    "Total\u{7f}",
+    "Total\u{9f}",
+    "Total\u{fff9}",
+    "\u{0}Total - Sex",
+    "To\u{1}taux",
+    "Subtotal\u{0} \u{0}: youth",
+    "Total\t- Sex",
+  )
+  (usual, place) = each((`"a"`, "rows[0]"), (`"b"`, "columns[0]"))
+  with_server(() => {
+    message = message_of(send("a", one_count("Elk", 7).replace(usual, json.quote(label))))
+    expect message.contains(place) and message.contains(json.quote(label))
+  })
+}
+
+test "any other label with a control character comes back as it was sent" with scenarios {
+  label = each(`"Men\u0000"`, `"Totally\u001a"`, `"Total\u0000 income"`, `"To\ttal"`)
+  usual = each(`"a"`, `"b"`)
+  with_server(() => {
+    expect send("a", one_count("Elk", 7).replace(usual, label))
+      == unblanked("Elk", 7).map(frame => frame.replace(usual, label))
+  })
+}
+
 // The two frames for a table of `elk_valley`.
 fn frames_of(region: Str, cells: Str, blanks: [Text]) -> List<Text> {
   names = `"region":"` + region + `","title":"Commuters",`
@@ -185,6 +230,42 @@ test "a set that isn't valid gets just an error frame, and the stream goes on" w
     frames = send("a", elk_valley.replace(good, bad) + "\n" + one_count("Fox", 8))
     expect frames[0].starts_with(`{"frame":"error",`) and frames[0].contains(message)
     expect frames[1..] == unblanked("Fox", 8)
+  })
+}
+
+// The line for a set of 1 by 1 tables, in which Elkford comes before these parts.
+fn after_elkford(parts: Str) -> Text {
+  `{"region":"Elk Valley","minimum":5,"rows":["a"],"columns":["b"],`
+    + `"parts":[{"region":"Elkford","counts":[[2]]},`
+    + parts
+    + "]}\n"
+}
+
+fn with_fourth_part(name: Str) -> Text {
+  after_elkford(
+    `{"region":"Fernie","counts":[[9]]},{"region":"Sparwood","counts":[[30]]},`
+      + `{"region":"`
+      + name
+      + `","counts":[[41]]}`
+  )
+}
+
+test "a control character doesn't get a part a total's name, the whole's or another's"
+    with scenarios {
+  name = each(`Total\u0000`, `Elk Valley\u0000`, `Fer\u001anie`)
+  with_server(() => {
+    message = message_of(send("a", with_fourth_part(name)))
+    expect message.contains("parts[3]") and message.contains(name)
+  })
+}
+
+test "any other name with a control character comes back as it was sent" with scenarios {
+  with_server(() => {
+    frames = send("a", with_fourth_part(`Hosmer\u0000`))
+    expect frames[0].ends_with(`"cells":[[null,null],[null,null]]}`)
+    expect frames[2].ends_with(`"cells":[[null,null],[null,null]]}`)
+    expect frames[4..]
+      == unblanked("Sparwood", 30) + unblanked(`Hosmer\u0000`, 41) + unblanked("Elk Valley", 82)
   })
 }
 
