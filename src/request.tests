@@ -1,4 +1,5 @@
 import random
+import ./samples { chars_that_are, invisible_chars, with_char_anywhere }
 
 fn list_of(size: Size, item: Str) -> Text { "[" + List.filled(size, copy item).join(",") + "]" }
 
@@ -88,4 +89,23 @@ fn retyped(edit rng: random.Rng, label: Str) -> Text {
   }
 
   typed
+}
+
+test "no invisible character changes whether a label is refused, wherever it stands" {
+  (label, is_total) = each(("Totaux", true), ("Sous-total : 15", true), ("Total pay", false))
+  for char in invisible_chars() {
+    for typed in with_char_anywhere(label, char) {
+      expect (typed, is_accepted(name: typed)) == (typed, not is_total)
+    }
+  }
+}
+
+test "every other character counts in a label, and only white space counts as a space" {
+  unseen = Set.of(invisible_chars())
+  spaces = Set.of(chars_that_are("White_Space"))
+  for char in chars_that_are("Any") {
+    if unseen.has(char) { continue }
+    expect Label.of("To{char}tal") is not none
+    expect (Label.of("{char}Total") is none) == spaces.has(char)
+  }
 }

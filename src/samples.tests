@@ -1,6 +1,7 @@
 // Tables and sets for tests.
 import json
 import random
+import unicode
 import ./grid { Cell, Grid }
 import ./request { Count }
 import ./stack { Stack }
@@ -92,4 +93,30 @@ pub fn random_parts(edit rng: random.Rng, most_parts: Size, side: Size) -> List<
 
 pub fn stack_of(parts: [List<List<Count>>]) -> Stack {
   stack.with_whole(parts, parts[0].size, parts[0][0].size)
+}
+
+// Every character that README.md calls invisible, going by Unicode's own lists.
+pub fn invisible_chars() -> List<Char> {
+  spaces = chars_that_are("White_Space")
+  chars_that_are("Default_Ignorable_Code_Point")
+    + chars_that_are("Control").filter(char => not spaces.has(char))
+    + ['\u{fff9}', '\u{fffa}', '\u{fffb}']
+}
+
+pub fn chars_that_are(property: Str) -> List<Char> {
+  ranges = unicode.property_ranges(property) else panic("no such property")
+  var chars = List<Char>()
+  for at in 0..ranges.size by 2 {
+    for code in ranges[at]..=ranges[at + 1] {
+      if Char.of(u32(code)) is some(char) { chars.push(char) }
+    }
+  }
+
+  chars
+}
+
+// The ASCII text with a character added, at each place in turn and then at all of them.
+pub fn with_char_anywhere(text: Str, char: Char) -> List<Text> {
+  List.filled_by(text.size + 1, at => "{text[..at]}{char}{text[at..]}")
+    + ["{char}" + text.char_list().map(each => "{each}{char}").join("")]
 }

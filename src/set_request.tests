@@ -1,4 +1,4 @@
-import ./samples { elk_valley }
+import ./samples { elk_valley, invisible_chars, with_char_anywhere }
 
 fn refusal(line: Str) -> Text? {
   _ = decode(line) catch e { return e.message }
@@ -39,6 +39,30 @@ test "a part can't have another's name, the whole's or a total's, however it's t
   name = each("Elkford", "Elk Valley", "Total - Elk Valley", "ELKFORD ", "\u{feff}Elk Valley", "")
   expect refusal(elk_valley.replace("Fernie", name)) is some(message)
     and message.starts_with(`"parts[1].region"`)
+}
+
+fn refuses_second_name(first: Str, second: Str, whole: Str) -> Bool {
+  line = elk_valley
+    .replace(`"Elkford"`, json.quote(first))
+    .replace(`"Fernie"`, json.quote(second))
+    .replace(`"Elk Valley"`, json.quote(whole))
+  refusal(line) is some(message) and message.starts_with(`"parts[1].region"`)
+}
+
+test "no invisible character gets a part another's name, the whole's or a total's" {
+  for char in invisible_chars() {
+    for total in with_char_anywhere("Total", char) {
+      expect refuses_second_name("Elko", total, "County")
+    }
+
+    for elko in with_char_anywhere("Elko", char) {
+      expect refuses_second_name("Elko", elko, "County")
+      expect refuses_second_name(elko, "Elko", "County")
+      expect refuses_second_name("Hosmer", elko, "Elko")
+      expect refuses_second_name("Hosmer", "Elko", elko)
+      expect not refuses_second_name("Hosmer", elko, "County")
+    }
+  }
 }
 
 test "names that only resemble each other are accepted, and the whole may be called a total" {
