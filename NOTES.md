@@ -12,7 +12,7 @@ These hold for each table of a set too. There a *line* is a row, a column, or on
 5. The public table never shows which reason caused a blank.
 6. No line with a visible total shows, by itself, that one of its blanks is below the minimum.
 7. Readers lose nothing without cause: every further blank is needed. Without it, the small count that it protects could be worked out, or would break rule 6 once a reader had filled in the blanks that could. In a set, a further blank needn't be strictly needed, but it's blanked for the sake of the small count that it protects, and a set with no small count has no blank.
-8. No table is published with a label that reads as a total's, by the rule in README.md. Nor is a part with such a name.
+8. No table is published with a label that reads as a total's, by the rule in README.md. Nor is a part with such a name. No invisible character gets a total's label, or a repeated name, accepted.
 9. A set gets the same blanks in whatever order its parts are listed.
 10. Every percentage that's given is the true one, rounded to one decimal place with halves going up.
 11. Percentages tell a reader nothing that the public cells don't.

@@ -34,6 +34,8 @@ A name or a label has 1 to 500 bytes, and a line at most 4 MiB. A table that isn
 
 A row or column label is refused if it begins with "Total", "Totals", "Totaux", "Subtotal" or "Sous-total", and what comes next, after any spaces, is the label's end, a hyphen, an en or em dash, a comma, a colon or "(". Case, margins and invisible characters don't count, and a no-break space is a space. So "Total - Sex" gets an error frame that says which label it is, and "Total income under $10,000" is accepted. **A total under another name, such as "All ages", isn't noticed, and can give a blank away.**
 
+The invisible characters are those that Unicode calls default ignorable, such as a byte-order mark or a soft hyphen, every control character that isn't white space, such as a NUL or a Ctrl-Z, and U+FFF9 to U+FFFB. They don't count wherever they stand. Tabs and line breaks are spaces. A label or a name that's accepted comes back exactly as it was sent.
+
 An ordinary table takes under a millisecond. The slowest that we found, with 50,000 counts that are mostly small, take several seconds. Addresses take turns, and so do small and large tables from one address, so a table only waits in line behind those of about its own size from the same address.
 
 ## Percentages
@@ -113,5 +115,6 @@ The limits on a table's blanks apply to a set's, and so do these:
 - If the blanks that hide a lone table's exact counts leave no such line, it gets just those.
 - A set gets the same blanks in any order of its parts.
 - A set's further blanks are cheap, and each helps the count at `protects`. In 600 drawn sets of up to 4 parts of 3 by 3, that count needed every one, against a reader who shares no code with the server and tries counts within 1 of the truth.
+- No invisible character gets a total's label or a repeated name accepted. That's tested with every one of them, at each place in a few labels and names.
 - The rest of splitting the stream into lines, that each line gets one reply, which tables, sets, names, labels and values of `percent_of` are refused, that `percents` comes after `cells` or is left out, the error frame that's sent as a connection is closed, and that no count reaches the library's log.
 - Analysts who send at once or behind many slow tables or sets, a full server, the 60-second limits, sending 32 MiB ahead, and shutdown.

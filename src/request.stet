@@ -35,11 +35,21 @@ fn reads_as_total(label: Str) -> Bool {
 pub fn as_read(name: Str) -> Text {
   var visible = ""
   for char in name.chars {
-    if not unicode.is_default_ignorable(char) { visible.push_char(char) }
+    if not is_invisible(char) { visible.push_char(char) }
   }
 
   // Unicode has a hyphen of its own, and a no-break one.
   unicode.name_key(visible).replace("\u{2010}", "-").replace("\u{2011}", "-")
+}
+
+// Unicode's own list of invisible characters leaves out the control characters, such as the NULs
+// that pad an exported field, and the three that mark an annotation.
+fn is_invisible(char: Char) -> Bool {
+  match char {
+    '\u{0}'..='\u{1f}' | '\u{7f}'..='\u{9f}' => not char.is_space()
+    '\u{fff9}'..='\u{fffb}' => true
+    else => unicode.is_default_ignorable(char)
+  }
 }
 
 pub type Labels = List<Label> where 1 <= it.size <= max_labels, "must have 1 to 1000 labels"
