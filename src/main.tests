@@ -269,6 +269,32 @@ test "any other name with a control character comes back as it was sent" with sc
   })
 }
 
+test "an error in a part gives its position and any name, and the stream goes on" with scenarios {
+  (part, name) = each(
+    (`{"region":"Fernie","counts":[[9]],"counts":[[9]]}`, "Fernie"),
+    (`{"region":"Fernie","counts":[[9]],"values":[[1]],"values":[[1]]}`, "Fernie"),
+    (`{"region":"Fernie","counts":[[9]],"x\ud83d":1}`, "Fernie"),
+    (`{"region":"Fernie\ud83d","counts":[[9]]}`, ""),
+    (`{"counts":[[9]]}`, ""),
+    (`{"region":"Fernie","region":"Sparwood","counts":[[9]]}`, ""),
+    ("7", ""),
+  )
+  with_server(() => {
+    frames = send("a", after_elkford(part) + one_count("Fox", 8))
+    expect message_of(frames[..1]).contains("parts[1]") and message_of(frames[..1]).contains(name)
+    expect frames[1..] == unblanked("Fox", 8)
+  })
+}
+
+test "if two parts are at fault, the error gives the position and the name of the same one"
+    with scenarios {
+  parts = `{"region":"Fernie","counts":[[-9]]},{"region":"Sparwood","counts":[[9]],"counts":[[9]]}`
+  with_server(() => {
+    expect message_of(send("a", after_elkford(parts)))
+      == `"parts[1].counts[0][0]": must be 0 to 1000000000 (the part is "Fernie")`
+  })
+}
+
 // The line for a table with these counts, and a minimum of 5.
 fn table_line(counts: List<List<Int>>) -> Text {
   json.object()
