@@ -109,3 +109,15 @@ test "every other character counts in a label, and only white space counts as a 
     expect (Label.of("{char}Total") is none) == spaces.has(char)
   }
 }
+
+test "a total's label is quoted, however the line is spelled and whatever else is wrong after it" {
+  field = each("rows", "columns", `r\u006fws`)
+  rest = each("", `,"minimum":5,"minimum":5`, `,"rows":["b","Totals"]`, `,"x\ud83d":1`)
+  line = each("", "\u{feff}") + "\{ \"{field}\" : [ \"é\" , \"Totaux\" ] {rest}}"
+  _ = json.decode_strict<Request>(line) catch e {
+    expect refusal_message(line, e).ends_with(`(the label is "Totaux")`)
+    return
+  }
+
+  panic("accepted")
+}

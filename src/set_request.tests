@@ -1,3 +1,4 @@
+import random
 import ./samples { elk_valley, invisible_chars, with_char_anywhere }
 
 fn refusal(line: Str) -> Text? {
@@ -33,6 +34,82 @@ test "a part that's at fault is given by its position and its name" {
   )
   message = refusal(elk_valley.replace(counts, bad)) else "accepted"
   expect message.starts_with("\"{path}\"") and message.ends_with(`(the part is "Fernie")`)
+}
+
+// Any of these is a fault, if it's added to the fields of a part or of a set.
+const bad_fields: List<Text> = [
+  `"counts":[[9]]`,
+  `"c\u006funts":[[9]]`,
+  `"values":[[-1]]`,
+  `"values":[[1,2]]`,
+  `"values":[[1]],"values":[[1]]`,
+  `"values":` + "[".repeat(300) + "]".repeat(300),
+  `"percent_of":1,"percent_of":1`,
+  `"title":"\udc00"`,
+  `"x\ud83d":1`,
+  `"x":{"region":"],[\"}","region":2}`,
+  `"parts[0]":[7]`,
+  `"parts[1].counts":1`,
+]
+
+// The fields in any order, with or without spaces between them.
+fn object_of(edit rng: random.Rng, take fields: List<Text>) -> Text {
+  rng.shuffle(edit fields)
+  space = " ".repeat(rng.below(2))
+  "\{{space}" + fields.join("{space},{space}") + "{space}}"
+}
+
+// A part that's at fault, and the name that its error should give.
+fn faulty_part(edit rng: random.Rng, name: Str) -> (Text, Text?) {
+  (region, counts) = (`"region":` + json.quote(name), `"counts":[[9]]`)
+  not_parts: List<Text> = ["7", "null", `"\ud83d"`, `["region","Elko"]`]
+  not_names: List<Text> = ["7", `""`, json.quote("e".repeat(501)), `"Elko","regio\u006e":"Elko"`]
+  match rng.below(8) {
+    0 => (not_parts[rng.below(not_parts.size)], none)
+    1 => (object_of(edit rng, [`"region":` + not_names[rng.below(not_names.size)], counts]), none)
+    2 => (object_of(edit rng, [counts]), none)
+    3 => (object_of(edit rng, [region]), name)
+    4 => (object_of(edit rng, [`"region":"` + name + `\ud83d"`, counts]), "{name}\u{fffd}")
+    else => (object_of(edit rng, [region, counts, bad_fields[rng.below(bad_fields.size)]]), name)
+  }
+}
+
+test "whatever is wrong with a set, its error gives a faulty part's position and name, or neither" {
+  var rng = random.new(26)
+  for _ in 0..5000 {
+    var parts = List<Text>(), faulty = List<(Int, Text?)>()
+    for at in 0..2 + rng.below(11) {
+      if rng.below(6) > 0 {
+        parts.push(object_of(edit rng, ["\"region\":\"Côte {at}\"", `"counts":[[9]]`]))
+      } else {
+        (part, name) = faulty_part(edit rng, "Côte {at}")
+        parts.push(part)
+        faulty.push((at, name))
+      }
+    }
+
+    spelling = if rng.below(4) == 0 { `"p\u0061rts"` } else { `"parts"` }
+    var fields: List<Text> = [`"region":"Elk","minimum":5`, `"rows":["a"]`, `"columns":["b"]`]
+    fields.push("{spelling}:[" + parts.join(", ") + "]")
+    has_own_fault = faulty.is_empty() or rng.below(4) == 0
+    if has_own_fault { fields.push(bad_fields[rng.below(bad_fields.size)]) }
+
+    line = "\u{feff}".repeat(rng.below(2)) + object_of(edit rng, fields)
+    expect has_parts(line)
+    message = refusal(line) else panic("accepted")
+    if has_own_fault and not message.contains("parts[") and not message.contains("the part is") {
+      continue
+    }
+
+    given = message.cut_text(" (the part is ").1.map(rest => rest.trim_suffix(")"))
+    expect faulty.any(((at, name)) => {
+      message.starts_with("\"parts[{at}]") and given == name.map(each => json.quote(each))
+    })
+  }
+}
+
+test "a set with too many parts doesn't blame one of them" {
+  expect refusal(samples.set_line(List.filled(1001, [[1]]))) == `"parts": must have 2 to 1000 parts`
 }
 
 test "a part can't have another's name, the whole's or a total's, however it's typed" {
