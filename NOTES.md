@@ -27,6 +27,7 @@ These hold for each table of a set too. There a *line* is a row, a column, or on
 - Renaming a part doesn't change a set's blanks, unless another part has the same counts and values.
 - The public frame leaves out the minimum, and doesn't repeat `percent_of`.
 - A part with a `percent_of` of its own is refused, even if that's `null`.
+- If a part's name has half a surrogate pair, the error quotes it with U+FFFD in that place.
 - In a label, any Unicode space counts as a space, and Unicode's own hyphen and no-break hyphen count as hyphens. If a table has several labels that are refused, the error names the first.
 - The last line of a stream needs no line ending. An empty line isn't JSON, so it closes the connection. A connection that begins as HTTP is closed with no error frame.
 - An analyst can send 32 MiB ahead of reading the replies, or less if the server is short of memory. A connection that's silent or doesn't read for 60 seconds is closed.

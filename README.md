@@ -65,7 +65,7 @@ To publish the same table for each town and for their county, send `parts` in pl
 
     {"region":"Elk Valley","minimum":5,"rows":["Walk","Drive"],"columns":["15-24","25-64","65+"],"parts":[{"region":"Elkford","counts":[[2,50,9],[8,60,7]]},{"region":"Fernie","counts":[[20,80,30],[40,90,25]]}]}
 
-There are 2 to 1,000 parts, with at most 50,000 counts among them. Each has a `region`, `counts` and optionally `values`, as a table does, and the server adds them up to make the whole's table. No two parts may have the same name, or the whole's, and a part's name is refused if it would be as a label. Case, margins and invisible characters don't count. A set that isn't valid gets just one error frame, which gives the position of any part that's at fault, counted from 0, and its name.
+There are 2 to 1,000 parts, with at most 50,000 counts among them. Each has a `region`, `counts` and optionally `values`, as a table does, and the server adds them up to make the whole's table. No two parts may have the same name, or the whole's, and a part's name is refused if it would be as a label. Case, margins and invisible characters don't count. A set that isn't valid gets just one error frame, about one of its faults. If that's in a part, and the line is JSON, the error gives the part's position, counted from 0. It also gives its name, if the part has exactly one `region` and that's text of 1 to 500 bytes.
 
 The reply is a `public` and an `internal` frame for each part, in the order sent, and then for the whole. There `protects` also has `table`, which is the position in the reply of the table with that small count, as in `{"table":0,"row":0,"column":0}`. A set gets the same blanks in whatever order its parts are listed, so if a connection closes before the whole's frames, it's safe to send the set again.
 
@@ -116,5 +116,5 @@ The limits on a table's blanks apply to a set's, and so do these:
 - A set gets the same blanks in any order of its parts.
 - A set's further blanks are cheap, and each helps the count at `protects`. In 600 drawn sets of up to 4 parts of 3 by 3, that count needed every one, against a reader who shares no code with the server and tries counts within 1 of the truth.
 - No invisible character gets a total's label or a repeated name accepted. That's tested with every one of them, at each place in a few labels and names.
-- The rest of splitting the stream into lines, that each line gets one reply, which tables, sets, names, labels and values of `percent_of` are refused, that `percents` comes after `cells` or is left out, the error frame that's sent as a connection is closed, and that no count reaches the library's log.
+- The rest of splitting the stream into lines, that each line gets one reply, which tables, sets, names, labels and values of `percent_of` are refused, what an error says of them, that `percents` comes after `cells` or is left out, the error frame that's sent as a connection is closed, and that no count reaches the library's log.
 - Analysts who send at once or behind many slow tables or sets, a full server, the 60-second limits, sending 32 MiB ahead, and shutdown.

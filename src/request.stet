@@ -1,6 +1,7 @@
 // The table that an analyst sends, and what makes one valid.
 import json { Json }
 import unicode
+import ./fault
 import ./percent { PercentOf }
 
 const max_labels = 1_000
@@ -76,18 +77,15 @@ pub fn has_shape(numbers: [List<Count>], height: Size, width: Size) -> Bool {
 
 // What to tell the analyst about a line that couldn't be read as a Request.
 pub fn refusal_message(line: [u8], error: json.Error) -> Text {
-  if label_at(line, error.path) is some(label) and reads_as_total(label) {
+  if label_at_fault(line, error) is some(label) and reads_as_total(label) {
     "{error} (the label is {json.quote(label)})"
   } else {
     "{error}"
   }
 }
 
-// The label at a path such as "rows[2]", if the line has one there.
-fn label_at(line: [u8], path: Str) -> Name? {
-  (field, rest) = path.cut('[')
-  if field != "rows" and field != "columns" { return none }
-  index = try (try rest).trim_suffix("]").to_int()
-  table = json.parse(line) catch _ { return none }
-  Name.of(try table.at(field).item(index).as_text())
+fn label_at_fault(line: [u8], error: json.Error) -> Name? {
+  item = try fault.item_of(line, error)
+  if item.field != "rows" and item.field != "columns" { return none }
+  Name.of(try json.unquote(item.written))
 }

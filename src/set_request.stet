@@ -1,5 +1,6 @@
 // The set of tables that an analyst sends, such as the towns of a county, and what makes one valid.
 import json { Json }
+import ./fault
 import ./percent { PercentOf }
 import ./request { Count, Label, Labels, Minimum, Name, as_read, has_shape, max_cells }
 
@@ -84,9 +85,8 @@ fn fault_in(at: Size, part: Part, field: Str, reason: Str) -> InvalidSet {
 fn naming_part(message: Str, name: Str) -> Text { "{message} (the part is {json.quote(name)})" }
 
 fn refusal_message(line: [u8], error: json.Error) -> Text {
-  if part_at(line, error.path) is some(part) {
-    misplaced = "\"parts[{part.at}].percent_of\": must go beside minimum, and serves every table"
-    naming_part(if part.has_percent_of { misplaced } else { "{error}" }, part.name)
+  if fault.item_of(line, error) is some(item) and item.field == "parts" {
+    part_message(item, error)
   } else if error.path == "counts" or error.path == "values" {
     "{json.quote(error.path)}: can't be sent beside parts, since the server adds those up"
   } else {
@@ -94,13 +94,31 @@ fn refusal_message(line: [u8], error: json.Error) -> Text {
   }
 }
 
-data FaultyPart { at: Int, name: Name, has_percent_of: Bool }
+// Always gives the part's position, and gives its name if it has just one.
+fn part_message(part: fault.Item, error: json.Error) -> Text {
+  path = "parts[{part.at}]"
+  message = if not values_of(part.written, "percent_of").is_empty() {
+    "\"{path}.percent_of\": must go beside minimum, and serves every table"
+  } else if error.logged_path().starts_with(path) {
+    "{error}"
+  } else {
+    "\"{path}\": {error.reason}"  // The library hides some paths, as for half a surrogate pair.
+  }
 
-// The part at a path such as "parts[2].counts", if the line has one there with a name.
-fn part_at(line: [u8], path: Str) -> FaultyPart? {
-  at = try (try path.strip_prefix("parts[")).cut(']').0.to_int()
-  sent = json.parse(line) catch _ { return none }
-  part = sent.at("parts").item(at)
-  name = try Name.of(try part.at("region").as_text())
-  FaultyPart { at, name, has_percent_of: part.get("percent_of") is not none }
+  if name_of(part.written) is some(name) { naming_part(message, name) } else { message }
+}
+
+fn name_of(part: Str) -> Name? {
+  [region] = values_of(part, "region") else return none
+  Name.of(try json.unquote(region))
+}
+
+// The JSON that a part has for a field, once for each time that it has that field.
+fn values_of(part: Str, field: Str) -> List<Str> {
+  var fields = json.Parts.of(part), values = List<Str>()
+  while fields.next_member() is some((name, value)) {
+    if name == field { values.push(value) }
+  }
+
+  values
 }

@@ -57,6 +57,20 @@ def test_largest_sets():
     assert "at most 50000 counts" in refusal["message"]
 
 
+def test_longest_faulty_parts():
+    """Naming a part takes a second reading, however many fields or levels it has."""
+    for fields in [
+        b'"counts":[' + b"[1]," * 1_048_000 + b'[]],"counts":1',
+        b'"x":1,' * 699_000 + b'"x":1',
+        b'"percent_of":1,' * 279_000 + b'"x":1',
+        b'"x":' + b"[" * 2_097_000 + b"]" * 2_097_000,
+    ]:
+        line = b'{"parts":[{"region":"Elko","counts":[]},{' + fields + b',"region":"Fernie"}]}\n'
+        [refusal] = frames(send(line))
+        assert refusal["message"].startswith('"parts[1]')
+        assert refusal["message"].endswith('(the part is "Fernie")')
+
+
 def test_largest_sets_with_percentages():
     counts = [0] * 10 + [3, 9, 10**9]
     for shape, percent_of in [((1000, 50, 1), "column"), ((2, 1000, 25), "row")]:
@@ -115,6 +129,7 @@ def test_set_outlasts_a_shutdown(server):
 
 with running_server() as server:
     test_largest_sets()
+    test_longest_faulty_parts()
     test_largest_sets_with_percentages()
     test_order_of_a_set_that_uses_up_the_effort()
     test_longest_reply()
