@@ -385,7 +385,12 @@ test "analysts who send sets at once each get their own" with scenarios {
 }
 
 test "a line that isn't JSON closes the connection" with scenarios {
-  line = each("hello", elk_valley.trim_suffix("}"), elk_valley.replace("Fernie", `\q`))
+  line = each(
+    "hello",
+    elk_valley.trim_suffix("}"),
+    elk_valley.replace("Fernie", `\q`),
+    `{"region":"Fernie\ud83d","minimum":5,`,
+  )
   with_server(() => {
     reply = write_bytes("a", line + "\n" + one_count("Elk", 7), 1s)
     expect reply.bytes().starts_with(`{"frame":"error",`)
