@@ -399,6 +399,35 @@ test "a line that isn't JSON closes the connection" with scenarios {
   })
 }
 
+test "a faulty line closes the connection just if it isn't JSON, whatever its first fault is"
+    with scenarios {
+  fault = each(
+    `"region":"\ud83d"`,
+    `"\udc00":1`,
+    `"rows":["Total"]`,
+    `"rows":["Total \ud83d"]`,
+    `"minimum":0`,
+    `"minimum":5,"minimum":5`,
+    `"parts":[7]`,
+    `"parts":[{"region":"\ud83d"}]`,
+  )
+  (ending, is_json) = each(
+    ("}", true),
+    (`,"x":` + "[".repeat(300) + "]".repeat(300) + "}", true),
+    ("", false),
+    ("}}", false),
+    (`,"x":[1,]}`, false),
+    (`,"x":"\q"}`, false),
+    (`,"x":"%ff"}`, false),
+  )
+  line = "\{{fault}{ending}\n".bytes.replace("%ff", [0xff])
+  with_server(() => {
+    reply = write_bytes("a", line, 1s)
+    message = message_of(reply.bytes().utf8_lossy().lines().map(frame => copy frame))
+    expect reply.is_closed() != is_json and message.contains("JSON") != is_json
+  })
+}
+
 test "analysts who send at once each get their own table" with scenarios {
   with_server(() => {
     replies = simulate(only: [], () => {
