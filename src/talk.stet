@@ -5,6 +5,7 @@ import net
 import runtime
 import tasks
 import server/listener
+import ./fault
 import ./publish { PublicTable, Publication }
 import ./reasons { Reasons }
 import ./request { Request, refusal_message }
@@ -126,10 +127,11 @@ pub fn handle_connection(edit connection: listener.Connection) {
         continue
       }
 
-      connection.send_while_reading(error_line(refusal_message(line, e)), max_read_ahead)
+      error = fault.syntax_error(line, e) else e
+      connection.send_while_reading(error_line(refusal_message(line, error)), max_read_ahead)
 
       // A client that doesn't send JSON may be speaking some other protocol.
-      if e.cause is :not_json { return }
+      if error.cause is :not_json { return }
       continue
     }
 
