@@ -17,6 +17,7 @@ These hold for each table of a set too. There a *line* is a row, a column, or on
 10. Every percentage that's given is the true one, rounded to one decimal place with halves going up.
 11. Percentages tell a reader nothing that the public cells don't.
 12. Asking for percentages changes nothing else in the reply.
+13. Translating a table's labels never moves a blank. Nor does another title, or another name for a lone table or a whole.
 
 ## Other rules
 - A 0 is never blanked, since readers often know that a cell has to be empty. So two 1s in a row don't protect each other: blanks that add up to 2 are both 1.

@@ -56,9 +56,25 @@ No blank's exact count follows from the totals. And going by any one row or colu
 
 These are the limits:
 - A reader who combines several rows and columns may still narrow a blank to a range below the minimum. A reader may also be able to tell that a blank is large.
-- The blanks may not hold against a reader who reasons from how they're chosen, or from the limit on a count. The same table always gets the same blanks, but **with its rows or columns in another order it may get others, so don't publish it both ways.**
-- A table that isn't in a set is protected alone. If a town's table is also published as part of a county's, or two tables share a total that only one of them blanks, a reader can subtract one from the other. In the same way, if a table was published with other blanks, even by an earlier version of this server, publishing it again can give a count away.
+- The blanks may not hold against a reader who reasons from how they're chosen, or from the limit on a count.
+- A table that isn't in a set is protected alone. If a town's table is also published as part of a county's, or two tables share a total that only one of them blanks, a reader can subtract one from the other. In the same way, [publishing a table again](#publishing-a-table-again) with other blanks can give a count away.
 - A cell's value is just its count, or what's sent in `values`, and a total is worth more than any number of other cells. Small counts are protected one at a time, so the blanks may not be the very cheapest.
+
+## Publishing a table again
+**Two versions of a table with different blanks can give a count away, though each is safe alone.** At a minimum of 5, `[[3,4,5],[3,9,8]]` has the second row `null, null, 8, 20`. At 6, which seems safer, it has `null, 9, null, 20`, and 20 less 9 and 8 gives the 3.
+
+The same table always gets the same blanks, but any of these can move them:
+- Another `minimum`, even a higher one.
+- Other `values`, which includes adding them or leaving them out.
+- Corrected counts, even in just one cell.
+- Another order of the rows or the columns, as when translated labels are sorted again, or swapping the rows with the columns.
+- Sending it in a set instead of alone, or in a set with other parts. A change to one part can move the blanks of every table in its set.
+- Renaming a part that has the same counts and values as another, as a translation might.
+- Another version of this server.
+
+Other labels in the same order, another title, or another name for a lone table or a whole never moves a blank.
+
+**To make a second edition safely, such as one in French, send the table or the set once, and then translate or reorder the public frame.** Keep each figure and each blank with its row and its column.
 
 ## Sets
 To publish the same table for each town and for their county, send `parts` in place of `counts` and `values`. The line's `region` names the whole, and its `title`, `minimum`, `percent_of`, `rows` and `columns` serve every table. Each table's percentages are of its own totals.
@@ -80,7 +96,7 @@ An ordinary set takes from under a millisecond to a tenth of a second, and the s
 The limits on a table's blanks apply to a set's, and so do these:
 - **The parts must make up the whole without overlap,** so send any remainder as a part. The server can't check that.
 - A set is protected alone, with one level of parts. If its whole is also a part of a province's set, or one of its towns is in another set, a reader can compare the two.
-- **A set's tables may get other blanks than they would alone, and mustn't be published both ways.**
+- **A set's tables may get other blanks than they would alone, and mustn't be [published both ways](#publishing-a-table-again).**
 
 ## What's proved, checked and tested
 **Proved,** of every table that's answered, alone or in a set:
@@ -91,6 +107,7 @@ The limits on a table's blanks apply to a set's, and so do these:
 - There are percentages just when they're asked for, and they're `null` just where this page says. Every other is the true one, correctly rounded.
 - Percentages give away nothing that the published figures don't. Each is just as true of any other table that adds up, with the same published figures and at least 1 in each blank.
 - If a table or a set is answered both with and without percentages, nothing else differs in its public tables or their reasons.
+- If a table or a set is also answered with other labels in the same order, another title, or another name for the lone table or the whole, it gets the same figures, blanks and reasons.
 - The internal frame lists each of the public table's blanks once, and no other cell. It calls a blank `small` just when it is, and `protects` always points to a small count. For a set, this too rests on the last check below.
 - A table's answer is two lines of JSON, which hold the public table and then its reasons. A set's is those lines for each part in order, and then for the whole.
 - Until it's being closed, a connection is sent only error frames and the answer to the table or the set that was last read from it. A line that's been read as a valid table is never called invalid. For a set, that's only tested.

@@ -196,6 +196,17 @@ pub spec fn differs_only_in_percents(asked: Publication, usual: Publication) -> 
     and usual.internal == asked.internal
 }
 
+// Other labels, another title or another name never move a blank, so a table can be translated.
+pub proof fn names_move_no_blank(a: Request, b: Request) {
+  require a.minimum == b.minimum, a.counts == b.counts, a.values == b.values
+  require a.rows.size == b.rows.size, a.columns.size == b.columns.size
+  claim if publish(a) returns first and publish(b) returns second { has_same_blanks(first, second) }
+}
+
+pub spec fn has_same_blanks(a: Publication, b: Publication) -> Bool {
+  a.public.cells == b.public.cells and a.internal.blanks == b.internal.blanks
+}
+
 pub fn is_small(count: Int, minimum: Int) -> Bool { 0 < count < minimum }
 
 fn blanked(counts: Grid, minimum: Int, further: Map<Cell, Cell>) -> List<List<Int?>> {

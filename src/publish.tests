@@ -233,6 +233,24 @@ test "tables whose blanks have opposite reasons are published alike" {
   expect first.internal.blanks != second.internal.blanks
 }
 
+test "other labels, a title and another name move no blank" {
+  english = Request { ..request_for([[2, 6, 6], [8, 9, 9]], 5), columns: ["Bike", "Bus", "Car"] }
+  french = Request {
+    ..english,
+    region: "Rivière-Élan",
+    title: "Navetteurs",
+    rows: ["Jeunes", "Aînés"],
+    columns: ["Vélo", "Autobus", "Voiture"],
+  }
+
+  expect picture(each(english, french)) == "x x 6 14 | x x 9 26 | 10 15 15 40"
+}
+
+test "another minimum can move a blank, as README.md warns" {
+  expect picture(request_for([[3, 4, 5], [3, 9, 8]], 5)).contains("| x x 8 20 |")
+  expect picture(request_for([[3, 4, 5], [3, 9, 8]], 6)).contains("| x 9 x 20 |")
+}
+
 test "no percentage gives away a total that's blank" {
   // If the 30 were shown to be 93.8%, its row's total would be 32, and the blank beside it 2.
   request = request_for([[0, 0, 2], [30, 0, 2], [0, 30, 9], [0, 30, 1]], 5)

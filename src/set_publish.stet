@@ -181,6 +181,15 @@ pub proof fn percents_change_nothing_else(a: SetRequest, b: SetRequest) {
   }
 }
 
+// Other labels, another title or another name for the whole never move a blank.
+pub proof fn names_move_no_blank(a: SetRequest, b: SetRequest) {
+  require a.minimum == b.minimum, a.parts == b.parts
+  require a.rows.size == b.rows.size, a.columns.size == b.columns.size
+  claim if publish_set(a) returns first and publish_set(b) returns second {
+    every t, table in first { publish.has_same_blanks(table, second[t]) }
+  }
+}
+
 // Returns the further blanks, and every table's public cells. The search is tested and not proved,
 // so nothing leaves on its word alone.
 fn checked_blanks(set: SetRequest, counts: Stack) -> (Map<Place, Place>, List<List<List<Int?>>>) {

@@ -102,6 +102,20 @@ test "renaming the parts doesn't change their blanks, if no two have the same co
   }
 }
 
+test "other labels, a title and another name for the whole move no blank" {
+  var rng = random.new(26)
+  for _ in 0..200 {
+    line = set_line(samples.random_parts(edit rng, 5, 4))
+
+    // These names sort in another order.
+    translated = line
+      .replace(`"County"`, `"Vallée","title":"Navetteurs"`)
+      .replace("row 0", "zone")
+      .replace("column 0", "vélo")
+    expect pictures(translated) == pictures(line)
+  }
+}
+
 // Each region's cells, and the region and position of the count that each further blank protects.
 fn by_name(tables: [Publication]) -> Map<Text, (List<List<Int?>>, List<Text>)> {
   Map.of(tables, each => {
