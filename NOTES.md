@@ -1,6 +1,7 @@
 # Notes
 ## Open questions
-- **What's the percentage of a published figure whose total is blank?** It's `null`, though the ticket asks for each figure's. A reader could divide to get the total back: if 30 is 93.8%, the total is 32, and a blank beside the 30 is 2. That would break rule 3. A 0 there still gets 0, which is true of any blank total. The alternative is to blank more cells when percentages are asked for, which the ticket rules out.
+- **Should characters that only look empty be invisible too?** Just those in README.md are. So "Total" followed by a blank Braille pattern (U+2800) is accepted, as any other word would be, and can give a blank away.
+- **Should the kind of space inside a part's name count?** It does, so "Elk Valley" with a tab or a no-break space in the middle isn't taken for a repeat of "Elk Valley".
 
 ## Rules that must always hold
 These hold for each table of a set too. There a *line* is a row, a column, or one position taken through every part and then the whole, whose figure is its total.

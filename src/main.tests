@@ -335,6 +335,9 @@ test "percentages come after a table's cells, and change nothing else" with scen
       "row",
       "[[28.8,71.3,100.0],[x,x,x],[0.0,100.0,100.0],[23.0,77.0,100.0]]",
     )
+    expect_percents([[2, 0], [30, 20]], "row", "[[x,0.0,x],[x,x,x],[61.5,38.5,100.0]]")
+    expect send("a", table_line([[2, 0], [30, 20]]) + "\n")[0]
+      .ends_with(`"cells":[[null,0,null],[null,20,null],[32,20,52]]}`)
     expect_percents([[5, 1_000_000_000]], "row", "[[0.0,100.0,100.0],[0.0,100.0,100.0]]")
     expect_percents([[0]], "column", "[[x,x],[x,x]]")
   })
