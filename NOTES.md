@@ -32,7 +32,7 @@ These hold for each table of a set too. There a *line* is a row, a column, or on
 - If a part's name has half a surrogate pair, the error quotes it with U+FFFD in that place.
 - In a label, any Unicode space counts as a space, and Unicode's own hyphen and no-break hyphen count as hyphens. If a table has several labels that are refused, the error names the first.
 - The last line of a stream needs no line ending. An empty line isn't JSON, so it closes the connection. A connection that begins as HTTP is closed with no error frame.
-- An analyst can send 32 MiB ahead of reading the replies, or less if the server is short of memory. A connection that's silent or doesn't read for 60 seconds is closed.
+- An analyst can send 32 MiB ahead of reading the replies, or less if the server is short of memory. A connection that's silent or doesn't read for 60 seconds is closed, and so may one that reads too slowly for the server to tell, as README.md says.
 - A client that finds the server full gets an error frame, and its connection is closed. A client that's slow to send its first table can lose its place to a newcomer in the same way, usually after 5 seconds.
 - A large table or set waits if the server is short of memory. If the analyst has already closed their sending side, they're told that the server is full instead.
 - At SIGTERM, tables and sets that have fully arrived get about 20 seconds to be answered.

@@ -38,6 +38,11 @@ The invisible characters are those that Unicode calls default ignorable, such as
 
 An ordinary table takes under a millisecond. The slowest that we found, with 50,000 counts that are mostly small, take several seconds. Addresses take turns, and so do small and large tables from one address, so a table only waits in line behind those of about its own size from the same address.
 
+### Reading the answers in time
+A connection is closed if it's silent, or doesn't read, for 60 seconds. **A steady but slow reader can be cut off too, and lose the answers that it hasn't read.** The server only sees reading in steps of up to about 360 KB, so with many answers waiting, anything under about 6 KB a second can look like not reading at all. For tables of 6 by 5, that's about 8 answers a second. With 1,000 of them sent ahead, readers who took one answer every 2 seconds were reset with under 200 answers, and so were some who took two a second.
+
+So read the answers as they come, and save them if you need time for each. Or send each table once the last is answered. If the connection is closed or reset, connect again and send any unanswered tables again, unchanged. They get the same blanks.
+
 ## Percentages
 With `"percent_of":"row"` or `"percent_of":"column"`, the public frame also has `percents`, after `cells` and in the same shape. It gives each figure as a percentage of its row's total, or of its column's. Nothing else in the reply changes.
 
