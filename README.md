@@ -32,7 +32,7 @@ Each table is answered in order, with a `public` frame and then an `internal` on
 
 A name or a label has 1 to 500 bytes, and a line at most 4 MiB. A table that isn't valid, or has an unknown field, gets just `{"frame":"error","message":"…"}`, and the stream goes on. A line that's too long or isn't JSON gets that frame too, and closes the connection. If a connection closes before a table is answered, it's safe to send the table again.
 
-A row or column label is refused if it begins with "Total", "Totals", "Totaux", "Subtotal" or "Sous-total", and what comes next, after any spaces, is the label's end, a hyphen, an en or em dash, a comma, a colon or "(". Case, margins and invisible characters don't count, and a no-break space is a space. So "Total - Sex" gets an error frame that says which label it is, and "Total income under $10,000" is accepted. **A total under another name, such as "All ages", isn't noticed, and can give a blank away.**
+A row or column label is refused if it begins with "Total", "Totals", "Totaux", "Subtotal" or "Sous-total", and what comes next, after any spaces, is the label's end, a hyphen, an en or em dash, a comma, a colon or "(". Case, margins and invisible characters don't count, and a no-break space is a space. So "Total - Sex" gets an error frame that says which label it is, and "Total income under $10,000" is accepted. **A total under another name, such as "All ages", isn't noticed, and can give a blank away.** Nor is one with a footnote mark, as in "Total*", or with a character that only looks empty, such as U+2800.
 
 The invisible characters are those that Unicode calls default ignorable, such as a byte-order mark or a soft hyphen, every control character that isn't white space, such as a NUL or a Ctrl-Z, and U+FFF9 to U+FFFB. They don't count wherever they stand. Tabs and line breaks are spaces. A label or a name that's accepted comes back exactly as it was sent.
 
@@ -86,7 +86,7 @@ To publish the same table for each town and for their county, send `parts` in pl
 
     {"region":"Elk Valley","minimum":5,"rows":["Walk","Drive"],"columns":["15-24","25-64","65+"],"parts":[{"region":"Elkford","counts":[[2,50,9],[8,60,7]]},{"region":"Fernie","counts":[[20,80,30],[40,90,25]]}]}
 
-There are 2 to 1,000 parts, with at most 50,000 counts among them. Each has a `region`, `counts` and optionally `values`, as a table does, and the server adds them up to make the whole's table. No two parts may have the same name, or the whole's, and a part's name is refused if it would be as a label. Case, margins and invisible characters don't count. A set that isn't valid gets just one error frame, about one of its faults. If that's in a part, and the line is JSON, the error gives the part's position, counted from 0. It also gives its name, if the part has exactly one `region` and that's text of 1 to 500 bytes.
+There are 2 to 1,000 parts, with at most 50,000 counts among them. Each has a `region`, `counts` and optionally `values`, as a table does, and the server adds them up to make the whole's table. No two parts may have the same name, or the whole's, and a part's name is refused if it would be as a label. Case, margins and invisible characters don't count, but the kind of space inside a name does. A set that isn't valid gets just one error frame, about one of its faults. If that's in a part, and the line is JSON, the error gives the part's position, counted from 0. It also gives its name, if the part has exactly one `region` and that's text of 1 to 500 bytes.
 
 The reply is a `public` and an `internal` frame for each part, in the order sent, and then for the whole. There `protects` also has `table`, which is the position in the reply of the table with that small count, as in `{"table":0,"row":0,"column":0}`. A set gets the same blanks in whatever order its parts are listed, so if a connection closes before the whole's frames, it's safe to send the set again.
 
