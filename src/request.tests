@@ -1,7 +1,6 @@
 import random
+import ./drafts { Draft }
 import ./samples { chars_that_are, invisible_chars, with_char_anywhere }
-
-fn list_of(size: Size, item: Str) -> Text { "[" + List.filled(size, copy item).join(",") + "]" }
 
 // Whether a table is accepted, if it has this name in every place that takes one.
 fn is_accepted(
@@ -11,20 +10,15 @@ fn is_accepted(
   minimum: Int = 5,
   count: Int = 7,
 ) -> Bool {
-  quoted = json.quote(name)
-  line = `{"region":`
-    + quoted
-    + `,"title":`
-    + quoted
-    + `,"minimum":`
-    + "{minimum}"
-    + `,"rows":`
-    + list_of(height, quoted)
-    + `,"columns":`
-    + list_of(width, quoted)
-    + `,"counts":`
-    + list_of(height, list_of(width, "{count}"))
-    + "}"
+  draft = Draft {
+    ..drafts.table(List.filled(height, List.filled(width, Count(7))), name),
+    title: name,
+    minimum,
+    rows: List.filled(height, copy name),
+    columns: List.filled(width, copy name),
+  }
+
+  line = draft.line().replace("[7]", "[{count}]")
   _ = json.decode_strict<Request>(line) catch _ { return false }
   true
 }

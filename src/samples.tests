@@ -1,5 +1,4 @@
 // Tables and sets for tests.
-import json
 import random
 import unicode
 import ./grid { Cell, Grid }
@@ -50,29 +49,6 @@ pub fn with_blanks(counts: Grid, blanks: [Cell]) -> List<List<Int?>> {
 pub const elk_valley: Text = `{"region":"Elk Valley","minimum":5,"rows":["Walk","Drive"],`
   + `"columns":["15-24","25-64","65+"],"parts":[{"region":"Elkford","counts":[[2,50,9],[8,60,7]]},`
   + `{"region":"Fernie","counts":[[20,80,30],[40,90,25]]}]}`
-
-// The line for a set with these parts. Each has the values at its position, if there are any.
-pub fn set_line(
-  counts: [List<List<Count>>],
-  minimum: Int = 5,
-  values: [List<List<Count>>?] = [],
-) -> Text {
-  parts = List.filled_by(counts.size, at => {
-    var part = json.object().put("region", "Town {at}").put("counts", counts[at])
-    if values.get(at) is some(some(given)) { part = part.put("values", given) }
-    part.finish()
-  })
-
-  `{"region":"County","minimum":`
-    + "{minimum}"
-    + `,"rows":`
-    + json.encode(List.filled_by(counts[0].size, at => "row {at}"))
-    + `,"columns":`
-    + json.encode(List.filled_by(counts[0][0].size, at => "column {at}"))
-    + `,"parts":[`
-    + parts.join(",")
-    + "]}"
-}
 
 // The counts of 2 to `most_parts` parts, of at most `side` rows and columns.
 pub fn random_parts(edit rng: random.Rng, most_parts: Size, side: Size) -> List<List<List<Count>>> {

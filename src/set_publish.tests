@@ -1,43 +1,43 @@
+import json
 import random
+import ./drafts { Draft, elk_valley, elkford, fernie }
 import ./request { Count }
-import ./samples { elk_valley, set_line }
+import ./samples
 import ./set_reader { Figures, Public }
 
-fn published(line: Str) -> List<Publication> {
-  publish_set(set_request.decode(line) catch e { panic("{e.message}") })
+fn published(draft: Draft) -> List<Publication> {
+  publish_set(set_request.decode(draft.line()) catch e { panic("{e.message}") })
 }
 
 // Each public table as text, with x for a blank.
-fn pictures(line: Str) -> List<Text> {
-  published(line).map(each => {
+fn pictures(draft: Draft) -> List<Text> {
+  published(draft).map(each => {
     each.public.cells
       .map(row => row.map(cell => cell.map(n => "{n}") else "x").join(" "))
       .join(" | ")
   })
 }
 
-const elkford: List<List<Count>> = [[2, 50, 9], [8, 60, 7]]
-const fernie: List<List<Count>> = [[20, 80, 30], [40, 90, 25]]
 const sparwood: List<List<Count>> = [[10, 70, 12], [11, 75, 13]]
 const blanked_elkford = "x 50 x 61 | x 60 x 75 | 10 110 16 136"
 const blanked_fernie = "x 80 x 130 | x 90 x 155 | 60 170 55 285"
 
 test "a small count takes the same square in another part, whichever is listed first" {
   whole = "22 130 39 191 | 48 150 32 230 | 70 280 71 421"
-  expect pictures(elk_valley) == [blanked_elkford, blanked_fernie, whole]
-  expect pictures(set_line([fernie, elkford])) == [blanked_fernie, blanked_elkford, whole]
+  expect pictures(elk_valley()) == [blanked_elkford, blanked_fernie, whole]
+  expect pictures(drafts.set([fernie, elkford])) == [blanked_fernie, blanked_elkford, whole]
 
-  (line, table) = each((elk_valley, 0), (set_line([fernie, elkford]), 1))
-  blanks = published(line).flat_map(each => each.internal.blanks)
+  (draft, table) = each((elk_valley(), 0), (drafts.set([fernie, elkford]), 1))
+  blanks = published(draft).flat_map(each => each.internal.blanks)
   expect blanks.size == 8
-    and published(line)[table].internal.blanks[0] == :small(Cell { row: 0, column: 0 })
+    and published(draft)[table].internal.blanks[0] == :small(Cell { row: 0, column: 0 })
   protects = SmallCount { table: Size(table), row: 0, column: 0 }
   expect blanks.count(blank => blank is :protective(each) and each.protects == protects) == 7
 }
 
 test "the part whose cells are worth least gives them up" {
   whole = "32 200 51 283 | 59 225 45 329 | 91 425 96 612"
-  expect pictures(set_line([elkford, fernie, sparwood])) == [
+  expect pictures(drafts.set([elkford, fernie, sparwood])) == [
     blanked_elkford,
     "20 80 30 130 | 40 90 25 155 | 60 170 55 285",
     "x 70 x 92 | x 75 x 99 | 21 145 25 191",
@@ -45,30 +45,30 @@ test "the part whose cells are worth least gives them up" {
   ]
 
   dear = List.filled(2, List.filled(3, Count(1000)))
-  expect pictures(set_line([elkford, fernie, sparwood], values: [none, none, dear]))
+  expect pictures(drafts.set([elkford, fernie, sparwood], values: [none, none, dear]))
     == [blanked_elkford, blanked_fernie, "10 70 12 92 | 11 75 13 99 | 21 145 25 191", whole]
 }
 
 test "small counts in two parts protect each other, unless the whole shows them to be small" {
   (blank, thirty) = ("x x | x x", "30 30 | 30 30")
-  expect pictures(set_line([[[2]], [[4]], [[9]], [[30]]]))
+  expect pictures(drafts.set([[[2]], [[4]], [[9]], [[30]]]))
     == [blank, blank, "9 9 | 9 9", thirty, "45 45 | 45 45"]
-  expect pictures(set_line([[[2]], [[3]], [[9]], [[30]]]))
+  expect pictures(drafts.set([[[2]], [[3]], [[9]], [[30]]]))
     == [blank, blank, blank, thirty, "44 44 | 44 44"]
 }
 
 test "a count that's small in the whole is blanked there too, and no 0 is" {
-  line = set_line([[[2, 10]], [[0, 20]], [[0, 0]]])
-  expect pictures(line)
+  draft = drafts.set([[[2, 10]], [[0, 20]], [[0, 0]]])
+  expect pictures(draft)
     == ["x x 12 | x x 12", "0 20 20 | 0 20 20", "0 0 0 | 0 0 0", "x x 32 | x x 32"]
-  expect published(line)[3].internal.blanks[..2]
+  expect published(draft)[3].internal.blanks[..2]
     == [:small(Cell { row: 0, column: 0 }), :small(Cell { row: 1, column: 0 })]
 }
 
 test "a set with no small count comes back with no blank" {
-  expect pictures(set_line([[[0, 5]], [[1_000_000_000, 1_000_000_000]]]))[2]
+  expect pictures(drafts.set([[[0, 5]], [[1_000_000_000, 1_000_000_000]]]))[2]
     == "1000000000 1000000005 2000000005 | 1000000000 1000000005 2000000005"
-  expect published(set_line([elkford, fernie], minimum: 2))
+  expect published(Draft { ..drafts.set([elkford, fernie]), minimum: 2 })
     .all(each => each.internal.blanks.is_empty())
 }
 
@@ -81,12 +81,10 @@ test "a set gets the same blanks and reasons in any order, even if some parts ar
       if rng.below(3) > 0 { none } else { some(rows.map(row => row.map(_ => Count(rng.below(3))))) }
     })
 
-    line = set_line(counts, values: values)
-    (start, rest) = line.cut_text(`"parts":[{`)
-    var parts = (rest else "").trim_suffix("}]}").split_text(`},{`).list()
+    draft = drafts.set(counts, values: values)
+    var parts = copy draft.parts else panic("no parts")
     rng.shuffle(edit parts)
-    expect by_name(published(start + `"parts":[{` + parts.join(`},{`) + "}]}"))
-      == by_name(published(line))
+    expect by_name(published(Draft { ..draft, parts })) == by_name(published(draft))
   }
 }
 
@@ -97,22 +95,21 @@ test "renaming the parts doesn't change their blanks, if no two have the same co
     if Set.of(parts).size < parts.size { continue }
 
     // The names go by position, so this gives each part another's.
-    renamed = pictures(set_line(parts.reversed()))
-    expect pictures(set_line(parts)) == renamed[..parts.size].reversed() + renamed[parts.size..]
+    renamed = pictures(drafts.set(parts.reversed()))
+    expect pictures(drafts.set(parts)) == renamed[..parts.size].reversed() + renamed[parts.size..]
   }
 }
 
 test "other labels, a title and another name for the whole move no blank" {
   var rng = random.new(26)
   for _ in 0..200 {
-    line = set_line(samples.random_parts(edit rng, 5, 4))
+    draft = drafts.set(samples.random_parts(edit rng, 5, 4))
 
     // These names sort in another order.
-    translated = line
-      .replace(`"County"`, `"Vallée","title":"Navetteurs"`)
-      .replace("row 0", "zone")
-      .replace("column 0", "vélo")
-    expect pictures(translated) == pictures(line)
+    var translated = Draft { ..draft, region: "Vallée", title: "Navetteurs" }
+    translated.rows[0] = "zone"
+    translated.columns[0] = "vélo"
+    expect pictures(translated) == pictures(draft)
   }
 }
 
@@ -136,7 +133,7 @@ fn public_of(tables: [Publication]) -> Public { tables.map(each => each.public.c
 
 // Checks every rule for a set's blanks against the plain reader, and returns its tables.
 fn checked(parts: [List<List<Count>>], minimum: Int = 5) -> List<Publication> {
-  tables = published(set_line(parts, minimum))
+  tables = published(Draft { ..drafts.set(parts), minimum })
   (truth, public) = (truth_of(parts), public_of(tables))
   for t, rows in truth {
     var small = List<Cell>(), further = List<Cell>()
@@ -212,7 +209,7 @@ test "in sets this small, every further blank is needed by the count that it nam
   var rng = random.new(4), further = 0, needless = 0
   for _ in 0..600 {
     parts = samples.random_parts(edit rng, 4, 3)
-    (truth, tables) = (truth_of(parts), published(set_line(parts)))
+    (truth, tables) = (truth_of(parts), published(drafts.set(parts)))
     for t, table in tables {
       for blank in table.internal.blanks {
         :protective(Protection { row, column, protects }) = blank else continue
@@ -230,11 +227,11 @@ test "in sets this small, every further blank is needed by the count that it nam
 }
 
 test "percentages change nothing else about a set, and none gives away a total that's blank" {
-  percent_of = each("row", "column")
+  percent_of: Text = each("row", "column")
   var rng = random.new(17), withheld = 0
   for _ in 0..200 {
-    line = set_line(samples.random_parts(edit rng, 4, 4))
-    var tables = published(line.replace(`"parts"`, "\"percent_of\":\"{percent_of}\",\"parts\""))
+    draft = drafts.set(samples.random_parts(edit rng, 4, 4))
+    var tables = published(Draft { ..draft, percent_of: json.encode_raw(percent_of) })
     for edit table in tables {
       percents = table.public.percents.take() else panic("no percentages")
       cells = table.public.cells
@@ -248,7 +245,7 @@ test "percentages change nothing else about a set, and none gives away a total t
       }
     }
 
-    expect tables == published(line)
+    expect tables == published(draft)
   }
 
   expect withheld > 20

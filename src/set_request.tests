@@ -1,5 +1,6 @@
 import random
-import ./samples { elk_valley, invisible_chars, with_char_anywhere }
+import ./drafts { Draft, elk_valley }
+import ./samples { invisible_chars, with_char_anywhere }
 
 fn refusal(line: Str) -> Text? {
   _ = decode(line) catch e { return e.message }
@@ -8,7 +9,7 @@ fn refusal(line: Str) -> Text? {
 
 fn is_accepted(parts: Size, height: Size = 1, width: Size = 1) -> Bool {
   counts = List.filled(height, List.filled(width, Count(1)))
-  refusal(samples.set_line(List.filled(parts, counts))) is none
+  refusal(drafts.set(List.filled(parts, counts)).line()) is none
 }
 
 test "a set is accepted at each limit, and refused just past it" {
@@ -32,7 +33,7 @@ test "a part that's at fault is given by its position and its name" {
     (counts + `,"percent_of":"row"`, "parts[1].percent_of"),
     (counts + `,"percent_of":null`, "parts[1].percent_of"),
   )
-  message = refusal(elk_valley.replace(counts, bad)) else "accepted"
+  message = refusal(elk_valley().line().replace(counts, bad)) else "accepted"
   expect message.starts_with("\"{path}\"") and message.ends_with(`(the part is "Fernie")`)
 }
 
@@ -109,20 +110,19 @@ test "whatever is wrong with a set, its error gives a faulty part's position and
 }
 
 test "a set with too many parts doesn't blame one of them" {
-  expect refusal(samples.set_line(List.filled(1001, [[1]]))) == `"parts": must have 2 to 1000 parts`
+  expect refusal(drafts.set(List.filled(1001, [[1]])).line())
+    == `"parts": must have 2 to 1000 parts`
 }
 
 test "a part can't have another's name, the whole's or a total's, however it's typed" {
   name = each("Elkford", "Elk Valley", "Total - Elk Valley", "ELKFORD ", "\u{feff}Elk Valley", "")
-  expect refusal(elk_valley.replace("Fernie", name)) is some(message)
+  expect refusal(elk_valley().line().replace("Fernie", name)) is some(message)
     and message.starts_with(`"parts[1].region"`)
 }
 
 fn refuses_second_name(first: Str, second: Str, whole: Str) -> Bool {
-  line = elk_valley
-    .replace(`"Elkford"`, json.quote(first))
-    .replace(`"Fernie"`, json.quote(second))
-    .replace(`"Elk Valley"`, json.quote(whole))
+  parts = [drafts.part(first, drafts.elkford), drafts.part(second, drafts.fernie)]
+  line = Draft { ..elk_valley(), region: whole, parts }.line()
   refusal(line) is some(message) and message.starts_with(`"parts[1].region"`)
 }
 
@@ -143,23 +143,23 @@ test "no invisible character gets a part another's name, the whole's or a total'
 }
 
 test "names that only resemble each other are accepted, and the whole may be called a total" {
-  expect refusal(elk_valley.replace("Fernie", each("Elkford East", "Élkford"))) is none
-  expect refusal(elk_valley.replace("Elk Valley", "Total - Elk Valley")) is none
+  expect refusal(elk_valley().line().replace("Fernie", each("Elkford East", "Élkford"))) is none
+  expect refusal(elk_valley().line().replace("Elk Valley", "Total - Elk Valley")) is none
 }
 
 test "a set has no counts or values of its own" {
   field = each("counts", "values")
-  expect refusal(elk_valley.replace(`"parts"`, "\"{field}\":[[1,2,3],[4,5,6]],\"parts\""))
+  expect refusal(elk_valley().line().replace(`"parts"`, "\"{field}\":[[1,2,3],[4,5,6]],\"parts\""))
     == "\"{field}\": can't be sent beside parts, since the server adds those up"
 }
 
 test "a set's label that reads as a total's is quoted" {
-  expect refusal(elk_valley.replace("Drive", "Totaux")) is some(message)
+  expect refusal(elk_valley().line().replace("Drive", "Totaux")) is some(message)
     and message.ends_with(`(the label is "Totaux")`)
 }
 
 test "only an object with a field called parts is taken for a set" {
-  expect has_parts(elk_valley) and has_parts(`{"parts":null}`)
+  expect has_parts(elk_valley().line()) and has_parts(`{"parts":null}`)
   expect has_parts(`{"parts":[{"region":"Elkford","region":"Fernie"}]}`)
   expect not has_parts(each(`{"region":"parts"}`, `["parts"]`, `{"parts":[`))
 }
