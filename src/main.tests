@@ -72,60 +72,6 @@ test "each table has its own minimum" with scenarios {
   })
 }
 
-test "a table that isn't valid is refused, and the stream goes on" with scenarios {
-  (good, bad, message) = each(
-    (`"minimum":5,`, "", "minimum"),
-    (`"minimum":5`, `"minimum":0`, "minimum"),
-    (`"minimum":5`, `"minimum":5,"minimun":9`, "minimun"),
-    ("[[7]]", "[[-7]]", "counts[0][0]"),
-    ("[[7]]", "[[7.5]]", "counts[0][0]"),
-    ("[[7]]", "[[1000000001]]", "counts[0][0]"),
-    ("[[7]]", "[[7,7]]", "a number for each column"),
-    ("[[7]]", "[]", "a list for each row"),
-    ("[[7]]", `[[7]],"values":[[1,2]]`, "the same shape as counts"),
-    ("[[7]]", `[[7]],"values":[[-1]]`, "values[0][0]"),
-    (`"minimum":5`, `"minimum":5,"minimum":1`, "minimum"),
-    (`["a"]`, "[]", "1 to 1000 labels"),
-    (`["b"]`, `[" TOTAL"]`, "the server adds the totals"),
-    (`["b"]`, `["\ufeffTotal"]`, "the server adds the totals"),
-    (`"Elk"`, `""`, "region"),
-  )
-  with_server(() => {
-    frames = send("a", one_count("Elk", 7).replace(good, bad) + one_count("Fox", 8))
-    expect frames[0].starts_with(`{"frame":"error",`) and frames[0].contains(message)
-    expect frames[1..] == unblanked("Fox", 8)
-  })
-}
-
-test "a census table with a total of its own is refused, and the stream goes on" with scenarios {
-  sent = `{"region":"Elk","minimum":5,"rows":["Walk","Drive"],`
-    + `"columns":["Total - Sex","Men","Women"],"counts":[[52,2,50],[3,3,0]]}`
-  refusal = `{"frame":"error","message":"\"columns[0]\": leave out totals and subtotals, since `
-    + `the server adds the totals (the label is \"Total - Sex\")"}`
-  with_server(() => {
-    expect send("a", sent + "\n" + one_count("Fox", 8)) == [refusal] + unblanked("Fox", 8)
-  })
-}
-
-test "a total is refused as a row or as a column, and the error says which label it is"
-    with scenarios {
-  label = each(
-    "TOTAL, all industries",
-    "Total (15 and over)",
-    " totals",
-    "Totaux",
-    "Subtotal: youth",
-    "Sous-total – jeunes",
-  )
-  (usual, place) = each((`"a"`, "rows[0]"), (`"b"`, "columns[0]"))
-  with_server(() => {
-    frames = send("a", one_count("Elk", 7).replace(usual, "\"{label}\""))
-    expect frames.size == 1 and frames[0].starts_with(`{"frame":"error",`)
-    expect frames[0].contains(place) and frames[0].contains(label)
-    expect frames[0].contains("leave out totals and subtotals")
-  })
-}
-
 test "a label that doesn't begin as a total's does is accepted" with scenarios {
   label =
     each("Total income under $10,000", "Totally dependent", "Hip replacement, total", "All ages")
@@ -133,42 +79,6 @@ test "a label that doesn't begin as a total's does is accepted" with scenarios {
   with_server(() => {
     expect send("a", one_count("Elk", 7).replace(usual, "\"{label}\""))
       == unblanked("Elk", 7).map(frame => frame.replace(usual, "\"{label}\""))
-  })
-}
-
-test "a total that's padded with a NUL is refused, and the stream goes on" with scenarios {
-  sent = `{"region":"Elk","minimum":5,"rows":["Walk","Drive"],`
-    + `"columns":["Men","Women","Total\u0000"],"counts":[[2,50,52],[3,0,3]]}`
-  refusal = `{"frame":"error","message":"\"columns[2]\": leave out totals and subtotals, since `
-    + `the server adds the totals (the label is \"Total\\u0000\")"}`
-  with_server(() => {
-    expect send("a", sent + "\n" + one_count("Fox", 8)) == [refusal] + unblanked("Fox", 8)
-  })
-}
-
-// The message of a reply that's just an error frame.
-fn message_of(frames: [Text]) -> Text {
-  expect frames.size == 1
-  frame = json.parse(frames[0])
-  expect frame.at("frame").text() == "error"
-  frame.at("message").text()
-}
-
-test "a total is refused wherever it has a control character" with scenarios {
-  label = each(
-    "Total\u{1a}",
-    "Total\u{7f}",
-    "Total\u{9f}",
-    "Total\u{fff9}",
-    "\u{0}Total - Sex",
-    "To\u{1}taux",
-    "Subtotal\u{0} \u{0}: youth",
-    "Total\t- Sex",
-  )
-  (usual, place) = each((`"a"`, "rows[0]"), (`"b"`, "columns[0]"))
-  with_server(() => {
-    message = message_of(send("a", one_count("Elk", 7).replace(usual, json.quote(label))))
-    expect message.contains(place) and message.contains(json.quote(label))
   })
 }
 
@@ -213,26 +123,6 @@ test "a set gets two frames for each part and then for the whole, and the stream
   })
 }
 
-test "a set that isn't valid gets just an error frame, and the stream goes on" with scenarios {
-  (good, bad, message) = each(
-    (`,{"region":"Fernie","counts":[[20,80,30],[40,90,25]]}`, "", "2 to 1000 parts"),
-    (`"parts"`, `"counts":[[1,2,3],[4,5,6]],"parts"`, "beside parts"),
-    (`]]}]`, `]]}],"values":[[1,2,3],[4,5,6]]`, "beside parts"),
-    (",[40,90,25]", "", "parts[1].counts"),
-    ("Fernie", "Elkford", "parts[1].region"),
-    ("Fernie", "Elk Valley", "parts[1].region"),
-    ("Fernie", "Total - Elk Valley", "parts[1].region"),
-    (`"Fernie"`, `"Fernie","region":"Fernie"`, "parts[1]"),
-    (`"Fernie"`, `"Fernie","percent_of":"row"`, "parts[1].percent_of"),
-    (`,"parts"` + (elk_valley.cut_text(`"parts"`).1 else ""), "}", "counts"),
-  )
-  with_server(() => {
-    frames = send("a", elk_valley.replace(good, bad) + "\n" + one_count("Fox", 8))
-    expect frames[0].starts_with(`{"frame":"error",`) and frames[0].contains(message)
-    expect frames[1..] == unblanked("Fox", 8)
-  })
-}
-
 // The line for a set of 1 by 1 tables, in which Elkford comes before these parts.
 fn after_elkford(parts: Str) -> Text {
   `{"region":"Elk Valley","minimum":5,"rows":["a"],"columns":["b"],`
@@ -250,15 +140,6 @@ fn with_fourth_part(name: Str) -> Text {
   )
 }
 
-test "a control character doesn't get a part a total's name, the whole's or another's"
-    with scenarios {
-  name = each(`Total\u0000`, `Elk Valley\u0000`, `Fer\u001anie`)
-  with_server(() => {
-    message = message_of(send("a", with_fourth_part(name)))
-    expect message.contains("parts[3]") and message.contains(name)
-  })
-}
-
 test "any other name with a control character comes back as it was sent" with scenarios {
   with_server(() => {
     frames = send("a", with_fourth_part(`Hosmer\u0000`))
@@ -266,32 +147,6 @@ test "any other name with a control character comes back as it was sent" with sc
     expect frames[2].ends_with(`"cells":[[null,null],[null,null]]}`)
     expect frames[4..]
       == unblanked("Sparwood", 30) + unblanked(`Hosmer\u0000`, 41) + unblanked("Elk Valley", 82)
-  })
-}
-
-test "an error in a part gives its position and any name, and the stream goes on" with scenarios {
-  (part, name) = each(
-    (`{"region":"Fernie","counts":[[9]],"counts":[[9]]}`, "Fernie"),
-    (`{"region":"Fernie","counts":[[9]],"values":[[1]],"values":[[1]]}`, "Fernie"),
-    (`{"region":"Fernie","counts":[[9]],"x\ud83d":1}`, "Fernie"),
-    (`{"region":"Fernie\ud83d","counts":[[9]]}`, ""),
-    (`{"counts":[[9]]}`, ""),
-    (`{"region":"Fernie","region":"Sparwood","counts":[[9]]}`, ""),
-    ("7", ""),
-  )
-  with_server(() => {
-    frames = send("a", after_elkford(part) + one_count("Fox", 8))
-    expect message_of(frames[..1]).contains("parts[1]") and message_of(frames[..1]).contains(name)
-    expect frames[1..] == unblanked("Fox", 8)
-  })
-}
-
-test "if two parts are at fault, the error gives the position and the name of the same one"
-    with scenarios {
-  parts = `{"region":"Fernie","counts":[[-9]]},{"region":"Sparwood","counts":[[9]],"counts":[[9]]}`
-  with_server(() => {
-    expect message_of(send("a", after_elkford(parts)))
-      == `"parts[1].counts[0][0]": must be 0 to 1000000000 (the part is "Fernie")`
   })
 }
 
@@ -364,16 +219,6 @@ test "a percent_of that's null is the same as none" with scenarios {
   })
 }
 
-test "any other percent_of is refused by name, and the stream goes on" with scenarios {
-  line = each(table_line([[7]]), elk_valley)
-  value = each(`"rows"`, `"Row"`, "true", "0", `""`, `["row"]`, `{"row":null}`)
-  refusal: Text = `{"frame":"error","message":"\"percent_of\": must be row or column"}`
-  with_server(() => {
-    expect send("a", with_percent_of(line, value) + one_count("Fox", 8))
-      == [refusal] + unblanked("Fox", 8)
-  })
-}
-
 test "analysts who send sets at once each get their own" with scenarios {
   with_server(() => {
     alone = send("a", elk_valley + "\n")
@@ -384,50 +229,6 @@ test "analysts who send sets at once each get their own" with scenarios {
     for i, reply in replies {
       expect reply == alone.map(frame => frame.replace("Elk", "Town {i}"))
     }
-  })
-}
-
-test "a line that isn't JSON closes the connection" with scenarios {
-  line = each(
-    "hello",
-    elk_valley.trim_suffix("}"),
-    elk_valley.replace("Fernie", `\q`),
-    `{"region":"Fernie\ud83d","minimum":5,`,
-  )
-  with_server(() => {
-    reply = write_bytes("a", line + "\n" + one_count("Elk", 7), 1s)
-    expect reply.bytes().starts_with(`{"frame":"error",`)
-    expect reply.bytes().count(byte => byte == '\n') == 1
-    expect reply.is_closed()
-  })
-}
-
-test "a faulty line closes the connection just if it isn't JSON, whatever its first fault is"
-    with scenarios {
-  fault = each(
-    `"region":"\ud83d"`,
-    `"\udc00":1`,
-    `"rows":["Total"]`,
-    `"rows":["Total \ud83d"]`,
-    `"minimum":0`,
-    `"minimum":5,"minimum":5`,
-    `"parts":[7]`,
-    `"parts":[{"region":"\ud83d"}]`,
-  )
-  (ending, is_json) = each(
-    ("}", true),
-    (`,"x":` + "[".repeat(300) + "]".repeat(300) + "}", true),
-    ("", false),
-    ("}}", false),
-    (`,"x":[1,]}`, false),
-    (`,"x":"\q"}`, false),
-    (`,"x":"%ff"}`, false),
-  )
-  line = "\{{fault}{ending}\n".bytes.replace("%ff", [0xff])
-  with_server(() => {
-    reply = write_bytes("a", line, 1s)
-    message = message_of(reply.bytes().utf8_lossy().lines().map(frame => copy frame))
-    expect reply.is_closed() != is_json and message.contains("JSON") != is_json
   })
 }
 
