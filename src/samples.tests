@@ -46,10 +46,6 @@ pub fn with_blanks(counts: Grid, blanks: [Cell]) -> List<List<Int?>> {
   public
 }
 
-pub const elk_valley: Text = `{"region":"Elk Valley","minimum":5,"rows":["Walk","Drive"],`
-  + `"columns":["15-24","25-64","65+"],"parts":[{"region":"Elkford","counts":[[2,50,9],[8,60,7]]},`
-  + `{"region":"Fernie","counts":[[20,80,30],[40,90,25]]}]}`
-
 // The counts of 2 to `most_parts` parts, of at most `side` rows and columns.
 pub fn random_parts(edit rng: random.Rng, most_parts: Size, side: Size) -> List<List<List<Count>>> {
   palettes: List<List<Count>> = [
