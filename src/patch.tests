@@ -7,7 +7,7 @@ test "patching finds a true shift just where the plain reader does, even where n
   var rng = random.new(8), beyond_cycles = 0
   for _ in 0..500 {
     counts = samples.stack_of(samples.random_parts(edit rng, 3, 3))
-    var board = Board.new(counts, counts, List.filled_by(counts.tables.size, at => at))
+    var board = samples.board_of(counts)
     var public = counts.tables.map(rows => rows.map(row => row.map(count => some(count))))
     for spot in 0..board.figures.size {
       place = board.figures[spot].place

@@ -15,12 +15,7 @@ fn request_for(counts: [List<Count>], minimum: Minimum) -> Request {
   }
 }
 
-// The public table as text, with x for a blank.
-fn picture(request: Request) -> Text {
-  publish(request).public.cells
-    .map(row => row.map(cell => cell.map(n => "{n}") else "x").join(" "))
-    .join(" | ")
-}
+fn picture(request: Request) -> Text { samples.picture_of(publish(request).public.cells) }
 
 test "a small count takes the cheapest square with it" {
   expect picture(request_for([[2, 50, 9], [8, 60, 7], [70, 80, 90]], 5))

@@ -1,6 +1,7 @@
-// Tables and sets for tests.
+// Tables, sets and characters for tests.
 import random
 import unicode
+import ./board { Board }
 import ./grid { Cell, Grid }
 import ./request { Count }
 import ./stack { Stack }
@@ -46,6 +47,11 @@ pub fn with_blanks(counts: Grid, blanks: [Cell]) -> List<List<Int?>> {
   public
 }
 
+// A public table as text, with x for a blank.
+pub fn picture_of(cells: [List<Int?>]) -> Text {
+  cells.map(row => row.map(cell => cell.map(n => "{n}") else "x").join(" ")).join(" | ")
+}
+
 // The counts of 2 to `most_parts` parts, of at most `side` rows and columns.
 pub fn random_parts(edit rng: random.Rng, most_parts: Size, side: Size) -> List<List<List<Count>>> {
   palettes: List<List<Count>> = [
@@ -65,6 +71,11 @@ pub fn random_parts(edit rng: random.Rng, most_parts: Size, side: Size) -> List<
 
 pub fn stack_of(parts: [List<List<Count>>]) -> Stack {
   stack.with_whole(parts, parts[0].size, parts[0][0].size)
+}
+
+// Each figure is worth its count, and the tables keep their order.
+pub fn board_of(counts: Stack) -> Board {
+  Board.new(counts, counts, List.filled_by(counts.tables.size, at => at))
 }
 
 // Every character that README.md calls invisible, going by Unicode's own lists.

@@ -1,10 +1,6 @@
 import random
 import ./samples
 
-fn plan_for(counts: Stack) -> Plan {
-  Plan.new(Board.new(counts, counts, List.filled_by(counts.tables.size, at => at)), 5)
-}
-
 fn Plan.loss(self) -> Loss {
   var loss = Loss {}
   for spot, figure in @board.figures {
@@ -32,7 +28,8 @@ test "each pass keeps every count covered and never loses readers more, whatever
   effort = each(0, 300, 3_000, full_effort)
   var rng = random.new(6), gains = [0, 0]
   for _ in 0..300 {
-    var plan = plan_for(samples.stack_of(samples.random_parts(edit rng, 5, 5)))
+    counts = samples.stack_of(samples.random_parts(edit rng, 5, 5))
+    var plan = Plan.new(samples.board_of(counts), 5)
     plan.cover_all(effort)
     for pass, may_trade in [false, true] {
       before = plan.loss()

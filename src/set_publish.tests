@@ -9,13 +9,8 @@ fn published(draft: Draft) -> List<Publication> {
   publish_set(set_request.decode(draft.line()) catch e { panic("{e.message}") })
 }
 
-// Each public table as text, with x for a blank.
 fn pictures(draft: Draft) -> List<Text> {
-  published(draft).map(each => {
-    each.public.cells
-      .map(row => row.map(cell => cell.map(n => "{n}") else "x").join(" "))
-      .join(" | ")
-  })
+  published(draft).map(table => samples.picture_of(table.public.cells))
 }
 
 const sparwood: List<List<Count>> = [[10, 70, 12], [11, 75, 13]]

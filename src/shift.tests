@@ -1,11 +1,6 @@
 import random
-import ./samples
-import ./stack { Stack }
+import ./samples { board_of }
 import ./request { Count }
-
-fn board_of(counts: Stack) -> Board {
-  Board.new(counts, counts, List.filled_by(counts.tables.size, at => at))
-}
 
 fn cheapest(board: Board, target: Spot, limit: Loss? = none, effort: Int = 1_000_000) -> Shift? {
   var search = Search.new(limit, effort)
