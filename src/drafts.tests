@@ -50,6 +50,11 @@ pub fn after_elkford(parts: [RawJson]) -> Draft {
   Draft { ..shaped_like([[2]], "Elk Valley"), parts: [part("Elkford", [[2]])] + parts }
 }
 
+// A table with one small count.
+pub fn commuters() -> Draft {
+  Draft { ..table([[2, 50], [8, 60]]), rows: ["Walk", "Drive"], columns: ["Men", "Women"] }
+}
+
 pub const elkford: List<List<Count>> = [[2, 50, 9], [8, 60, 7]]
 pub const fernie: List<List<Count>> = [[20, 80, 30], [40, 90, 25]]
 

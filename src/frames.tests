@@ -2,8 +2,10 @@
 import json
 import server/scenarios
 import ./analyst { send, unblanked, with_server }
-import ./drafts { Draft, after_elkford, elk_valley, elkford, part, raw }
+import ./drafts { Draft, after_elkford, commuters, elk_valley, elkford, part, raw }
 import ./request { Count }
+
+const commuter_cells = "[[x,x,52],[x,x,68],[10,110,120]]"
 
 // Whether a public frame ends with these cells, where x is a null.
 fn has_cells(frame: Str, cells: Str) -> Bool {
@@ -11,7 +13,7 @@ fn has_cells(frame: Str, cells: Str) -> Bool {
 }
 
 // The two frames for a table with the labels of `elk_valley`, and the title "Commuters".
-fn commuter_frames(region: Str, cells: Str, blanks: [Text]) -> List<Text> {
+fn valley_frames(region: Str, cells: Str, blanks: [Text]) -> List<Text> {
   names = `"region":"` + region + `","title":"Commuters",`
   labels = `"rows":["Walk","Drive","Total"],"columns":["15-24","25-64","65+","Total"],`
   [
@@ -49,15 +51,41 @@ test "a set gets two frames for each part and then for the whole, and the stream
   })
 
   small: List<Text> = [`{"reason":"small","row":0,"column":0}`]
-  expected = commuter_frames(
+  expected = valley_frames(
     "Elkford",
     "[[null,50,null,61],[null,60,null,75],[10,110,16,136]]",
     small + square[1..],
   )
-    + commuter_frames("Fernie", "[[null,80,null,130],[null,90,null,155],[60,170,55,285]]", square)
-    + commuter_frames("Elk Valley", "[[22,130,39,191],[48,150,32,230],[70,280,71,421]]", [])
+    + valley_frames("Fernie", "[[null,80,null,130],[null,90,null,155],[60,170,55,285]]", square)
+    + valley_frames("Elk Valley", "[[22,130,39,191],[48,150,32,230],[70,280,71,421]]", [])
   sent = Draft { ..elk_valley(), title: "Commuters" }.line() + drafts.table([[8]]).line()
   with_server(() => { expect send(sent) == expected + unblanked(8) })
+}
+
+test "a byte-order mark, or a title and values that are null, changes neither frame"
+    with scenarios {
+  line = commuters().line()
+  with_nulls = line.replace(`"minimum"`, `"title":null,"values":null,"minimum"`)
+  with_server(() => {
+    frames = send(line)
+    expect frames.size == 2 and has_cells(frames[0], commuter_cells)
+    expect send("\u{feff}{line}") == frames and send(with_nulls) == frames
+  })
+}
+
+test "a repeated label, or a total's that isn't noticed, gets the same cells" with scenarios {
+  (usual, label) = each(("Drive", "Walk"), ("Women", "Total*"), ("Women", "Total\u{2800}"))
+  line = commuters().line().replace(usual, label)
+  with_server(() => { expect has_cells(send(line)[0], commuter_cells) })
+}
+
+test "a part may have the whole's name with another kind of space inside" with scenarios {
+  draft = after_elkford([part(each("Elk\u{a0}Valley", "Elk\tValley"), [[9]])])
+  with_server(() => {
+    frames = send(draft.line())
+    expect has_cells(frames[0], "[[x,x],[x,x]]") and has_cells(frames[2], "[[x,x],[x,x]]")
+    expect frames[4..] == unblanked(11, "Elk Valley")
+  })
 }
 
 test "tables whose blanks have opposite reasons get the same public frame" with scenarios {

@@ -22,6 +22,13 @@ test "a small count takes the cheapest square with it" {
     == "x 50 x 61 | x 60 x 75 | 70 80 90 240 | 80 190 106 376"
 }
 
+test "of two covers that are worth the same, the one with fewer cells wins" {
+  expect picture(request_for([[2, 6, 18], [99, 6, 6], [6, 99, 6]], 5))
+    == "x 6 x 26 | 99 6 6 111 | x 99 x 111 | 107 111 30 248"
+  expect picture(request_for([[2, 6, 19], [99, 6, 6], [6, 99, 6]], 5))
+    == "x x 19 27 | 99 x x 111 | x 99 x 111 | 107 111 31 249"
+}
+
 test "the analyst's values decide which cells are given up" {
   request = request_for([[2, 50, 9], [8, 60, 7], [70, 80, 90]], 5)
   expect picture(Request { ..request, values: [[1, 1, 9], [9, 9, 9], [1, 1, 9]] })

@@ -1,8 +1,14 @@
 // What an analyst is told about a line that's refused, and whether the stream goes on.
 import json
-import server/scenarios
+import server/scenarios { write_bytes }
 import ./analyst { closing_refusal_of, refusal_of, with_server }
-import ./drafts { Draft, after_elkford, elk_valley, part, raw }
+import ./drafts { Draft, after_elkford, commuters, elk_valley, part, raw }
+
+// The error for a total's label. `written` is the label's JSON.
+fn total_refused(place: Str, written: Str) -> Text {
+  "\"{place}\": leave out totals and subtotals, since the server adds the totals "
+    + "(the label is {written})"
+}
 
 test "a table that isn't valid is refused" with scenarios {
   (good, bad, message) = each(
@@ -25,10 +31,16 @@ test "a table that isn't valid is refused" with scenarios {
   with_server(() => { expect refusal_of(line).contains(message) })
 }
 
-// The error for a total's label. `written` is the label's JSON.
-fn total_refused(place: Str, written: Str) -> Text {
-  "\"{place}\": leave out totals and subtotals, since the server adds the totals "
-    + "(the label is {written})"
+test "a count has to be written as a whole number" with scenarios {
+  line = commuters().line().replace("[[2,", "[[" + each("2.0", "2e0", `"2"`, "null") + ",")
+  with_server(() => { expect refusal_of(line).starts_with(`"counts[0][0]": `) })
+}
+
+test "JSON that's nothing like a table is refused" with scenarios {
+  with_server(() => {
+    expect refusal_of("[]\n") == "must be an object"
+    expect refusal_of("\{}\n") == `"region": is needed`
+  })
 }
 
 test "a total is refused as a row or as a column, and the error says which label it is"
@@ -67,6 +79,18 @@ test "a census table with a total of its own is refused" with scenarios {
   with_server(() => {
     expect refusal_of(first.line()) == total_refused("columns[0]", `"Total - Sex"`)
     expect refusal_of(last.line()) == total_refused("columns[2]", `"Total\u0000"`)
+  })
+}
+
+test "of several totals, the error gives the first in the line" with scenarios {
+  line = commuters()
+    .line()
+    .replace(
+      `"rows":["Walk","Drive"],"columns":["Men","Women"]`,
+      `"columns":["Men","Totals"],"rows":["Total"]`,
+    )
+  with_server(() => {
+    expect refusal_of(line) == total_refused("columns[1]", `"Totals"`)
   })
 }
 
@@ -129,6 +153,34 @@ test "if two parts are at fault, the error gives the position and the name of th
   })
 }
 
+test "a part's percent_of is reported ahead of its other faults" with scenarios {
+  draft = after_elkford([raw(`{"region":"Fernie","counts":[[-9]],"percent_of":"row"}`)])
+  with_server(() => {
+    expect refusal_of(draft.line())
+      == `"parts[1].percent_of": must go beside minimum, and serves every table (the part is "Fernie")`
+  })
+}
+
+test "a count that's out of range is reported ahead of an earlier part's shape" with scenarios {
+  draft = after_elkford([raw(`{"region":"Fernie","counts":[[-9]]}`)])
+  with_server(() => {
+    expect refusal_of(draft.line().replace("[[2]]", "[[2,2]]"))
+      == `"parts[1].counts[0][0]": must be 0 to 1000000000 (the part is "Fernie")`
+  })
+}
+
+test "the wrong shape is described alike in a table and in a part" with scenarios {
+  (bad, field, reason) = each(
+    ("[[9,9]]", "counts", "must have a list for each row, with a number for each column"),
+    (`[[9]],"values":[]`, "values", "must have the same shape as counts"),
+  )
+  with_server(() => {
+    expect refusal_of(drafts.table([[9]]).line().replace("[[9]]", bad)) == "{field} {reason}"
+    expect refusal_of(after_elkford([part("Fernie", [[9]])]).line().replace("[[9]]", bad))
+      == "\"parts[1].{field}\": {reason} (the part is \"Fernie\")"
+  })
+}
+
 test "a percent_of that isn't row, column or null is refused by name" with scenarios {
   draft = each(drafts.table([[7]]), elk_valley())
   value = each(`"rows"`, `"Row"`, "true", "0", `""`, `["row"]`, `{"row":null}`)
@@ -146,6 +198,19 @@ test "a line that isn't JSON closes the connection" with scenarios {
     `{"region":"Fernie\ud83d","minimum":5,` + "\n",
   )
   with_server(() => { expect closing_refusal_of(line).starts_with("must be JSON") })
+}
+
+test "an empty line closes the connection" with scenarios {
+  with_server(() => {
+    expect closing_refusal_of("\n") == "must be JSON, but is empty"
+  })
+}
+
+test "a connection that begins as HTTP is closed with no frame" with scenarios {
+  with_server(() => {
+    reply = write_bytes("a", "GET / HTTP/1.1\r\nHost: example.com\r\n\r\n", 1s)
+    expect reply.bytes().is_empty() and reply.is_closed()
+  })
 }
 
 test "a faulty line closes the connection just if it isn't JSON, whatever its first fault is"

@@ -1,6 +1,6 @@
 import json
 import random
-import ./drafts { Draft, elk_valley, elkford, fernie }
+import ./drafts { Draft, after_elkford, elk_valley, elkford, fernie, part }
 import ./request { Count }
 import ./samples
 import ./set_reader { Figures, Public }
@@ -93,6 +93,13 @@ test "renaming the parts doesn't change their blanks, if no two have the same co
     renamed = pictures(drafts.set(parts.reversed()))
     expect pictures(drafts.set(parts)) == renamed[..parts.size].reversed() + renamed[parts.size..]
   }
+}
+
+test "between parts with the same counts, their names decide, as README.md warns" {
+  (blank, nine, whole) = ("x x | x x", "9 9 | 9 9", "20 20 | 20 20")
+  south = part("South", [[9]])
+  expect pictures(after_elkford([part("North", [[9]]), south])) == [blank, blank, nine, whole]
+  expect pictures(after_elkford([part("West", [[9]]), south])) == [blank, nine, blank, whole]
 }
 
 test "other labels, a title and another name for the whole move no blank" {
