@@ -2,105 +2,40 @@
 """Runs the built server, for what a simulation can't show: real sockets, the largest tables, long
 streams, a full server and a shutdown in the middle of work."""
 import json
-import os
-import random
-import resource
 import socket
-import subprocess
 import time
 from concurrent.futures import ThreadPoolExecutor
-from contextlib import contextmanager
-from decimal import ROUND_HALF_UP, Decimal
 
-PORT = int(os.environ["PORT"])
+from harness import (
+    check, connect, frames, lines, rng, round_trip, running_server, send, small_table, table,
+    time_answer,
+)
+
 FULL = {"frame": "error", "message": "the server is full, so try again later"}
 TOO_LONG = {"frame": "error", "message": "a line can have at most 4194304 bytes"}
 FEW_FILES = 128  # The server takes only as many connections as its limit on files allows.
-rng = random.Random(1)
-
-
-def table(height, width, count, region="Elk", minimum=5):
-    return {
-        "region": region,
-        "minimum": minimum,
-        "rows": [f"row {r}" for r in range(height)],
-        "columns": [f"column {c}" for c in range(width)],
-        "counts": [[count() for _ in range(width)] for _ in range(height)],
-    }
-
-
-def lines(tables):
-    return "".join(json.dumps(each) + "\n" for each in tables).encode()
-
-
-def connect():
-    return socket.create_connection(("127.0.0.1", PORT), timeout=100)
-
-
-def send(data):
-    """Sends all the data, and closes the sending side, without reading anything."""
-    connection = connect()
-    connection.sendall(data)
-    connection.shutdown(socket.SHUT_WR)
-    return connection
-
-
-def frames(connection):
-    with connection, connection.makefile("rb") as stream:
-        return [json.loads(line) for line in stream]
-
-
-def true_percents(truth, cells, percent_of):
-    def percent(r, c):
-        total_r, total_c = (r, -1) if percent_of == "row" else (-1, c)
-        count, total = truth[r][c], truth[total_r][total_c]
-        gives_total_away = count > 0 and cells[total_r][total_c] is None
-        if cells[r][c] is None or total == 0 or gives_total_away:
-            return None
-        return float((Decimal(100 * count) / total).quantize(Decimal("0.1"), ROUND_HALF_UP))
-
-    return [[percent(r, c) for c in range(len(row))] for r, row in enumerate(truth)]
-
-
-def check(tables, replies):
-    assert [frame["frame"] for frame in replies] == ["public", "internal"] * len(tables)
-    for sent, public, internal in zip(tables, replies[::2], replies[1::2]):
-        assert public["region"] == internal["region"] == sent["region"]
-        minimum = sent["minimum"]
-        truth = [row + [sum(row)] for row in sent["counts"]]
-        truth.append([sum(column) for column in zip(*truth)])
-        cells = public["cells"]
-        assert [len(row) for row in cells] == [len(row) for row in truth]
-        for row, true_row in zip(cells, truth):
-            for cell, count in zip(row, true_row):
-                assert count > 0 if cell is None else cell == count and not 0 < count < minimum
-        assert all(line.count(None) != 1 for line in cells + list(zip(*cells)))
-        for *line, total in cells + list(zip(*cells)):
-            if total is not None and None in line:
-                assert total - sum(filter(None, line)) >= minimum + line.count(None) - 1
-        reasons = [(blank["row"], blank["column"], blank["reason"]) for blank in internal["blanks"]]
-        assert sorted(reasons) == [
-            (r, c, "small" if truth[r][c] < minimum else "protective")
-            for r, row in enumerate(cells)
-            for c, cell in enumerate(row)
-            if cell is None
-        ]
-        if sent.get("percent_of"):
-            assert public["percents"] == true_percents(truth, cells, sent["percent_of"])
-        else:
-            assert "percents" not in public
-
-
-def round_trip(tables):
-    check(tables, frames(send(lines(tables))))
-
-
-def small_table(region="Elk"):
-    return table(6, 5, lambda: rng.randrange(40), region)
 
 
 def slowest_table():
     return table(1000, 50, lambda: 1)
+
+
+def ask(connection):
+    """Sends a table on a connection that stays open. Returns false if the server was full."""
+    sent = small_table()
+    connection.sendall(lines([sent]))
+    with connection.makefile("rb") as stream:
+        first = json.loads(stream.readline())
+        if first == FULL:
+            assert stream.read() == b""
+            return False
+        check([sent], [first, json.loads(stream.readline())])
+        return True
+
+
+def leave(connection):
+    connection.shutdown(socket.SHUT_WR)
+    assert frames(connection) == []
 
 
 def test_largest_tables():
@@ -190,40 +125,19 @@ def test_many_slow_tables_hold_nobody_up():
     slow = lines([slowest_table()])
     crowd = [send(slow) for _ in range(100)]
 
-    def time_answer(delay, sent):
-        time.sleep(delay)
-        start = time.monotonic()
-        round_trip([sent])
-        return time.monotonic() - start
-
     # Analysts arrive while the crowd's work is starting, and once it's under way. Taking turns with
     # it costs under half a second, and waiting behind it from 5 seconds to a minute.
     sizes = [(6, 5), (30, 30), (100, 50)] * 20
     tables = [table(height, width, lambda: rng.randrange(100)) for height, width in sizes]
     with ThreadPoolExecutor(len(tables)) as pool:
-        waits = pool.map(time_answer, [i * i / 1000 for i in range(len(tables))], tables)
-        assert max(waits) < 4, "an ordinary table waited for the slow ones"
+        waits = [
+            pool.submit(time_answer, round_trip, [sent], delay=i * i / 1000)
+            for i, sent in enumerate(tables)
+        ]
+        assert max(wait.result() for wait in waits) < 4, "an ordinary table waited for the slow ones"
 
     for connection in crowd:
         connection.close()
-
-
-def ask(connection):
-    """Sends a table on a connection that stays open. Returns false if the server was full."""
-    sent = small_table()
-    connection.sendall(lines([sent]))
-    with connection.makefile("rb") as stream:
-        first = json.loads(stream.readline())
-        if first == FULL:
-            assert stream.read() == b""
-            return False
-        check([sent], [first, json.loads(stream.readline())])
-        return True
-
-
-def leave(connection):
-    connection.shutdown(socket.SHUT_WR)
-    assert frames(connection) == []
 
 
 def test_full_server():
@@ -249,40 +163,19 @@ def test_full_server():
     assert all(ask(connection) for connection in analysts)
 
 
-@contextmanager
-def running_server(max_files=None):
-    def limit_files():
-        if max_files:
-            resource.setrlimit(resource.RLIMIT_NOFILE, (max_files, max_files))
+with running_server() as server:
+    test_largest_tables()
+    test_large_tables_that_are_mostly_zeros()
+    test_percentages()
+    test_over_the_limits()
+    test_long_stream_sent_before_any_reading()
+    test_last_line_without_an_ending()
+    test_last_line_that_is_one_byte_too_long()
+    test_many_analysts()
+    test_slow_table_holds_nobody_up_and_outlasts_a_shutdown(server)
 
-    command = [os.environ["PROGRAM"], "--listen", f"127.0.0.1:{PORT}"]
-    server = subprocess.Popen(command, stdout=subprocess.PIPE, preexec_fn=limit_files)
-    try:
-        assert server.stdout.readline().startswith(b"listening on")
-        yield server
-    finally:
-        server.kill()
-        server.wait()
+with running_server():
+    test_many_slow_tables_hold_nobody_up()
 
-
-def main():
-    with running_server() as server:
-        test_largest_tables()
-        test_large_tables_that_are_mostly_zeros()
-        test_percentages()
-        test_over_the_limits()
-        test_long_stream_sent_before_any_reading()
-        test_last_line_without_an_ending()
-        test_last_line_that_is_one_byte_too_long()
-        test_many_analysts()
-        test_slow_table_holds_nobody_up_and_outlasts_a_shutdown(server)
-
-    with running_server():
-        test_many_slow_tables_hold_nobody_up()
-
-    with running_server(max_files=FEW_FILES):
-        test_full_server()
-
-
-if __name__ == "__main__":
-    main()
+with running_server(max_files=FEW_FILES):
+    test_full_server()

@@ -3,7 +3,9 @@
 import time
 from concurrent.futures import ThreadPoolExecutor
 
-from run import check, frames, lines, rng, round_trip, running_server, send, small_table, table
+from harness import (
+    check, frames, lines, rng, round_trip, running_server, send, small_table, table, time_answer,
+)
 
 
 def table_set(parts, height, width, count, minimum=5):
@@ -98,19 +100,13 @@ def test_slow_sets_hold_nobody_up():
     slow = lines([slowest_set()])
     crowd = [send(slow) for _ in range(20)]
 
-    def time_answer(delay, work, sent):
-        time.sleep(delay)
-        start = time.monotonic()
-        work(sent)
-        return time.monotonic() - start
-
     ordinary = [
         (round_trip, [small_table()]),
         (round_trip, [table(100, 100, lambda: 5 + rng.randrange(100))]),
         (answer, table_set(4, 4, 3, lambda: rng.randrange(40))),
     ] * 10
     with ThreadPoolExecutor(len(ordinary)) as pool:
-        waits = [pool.submit(time_answer, i / 10, *each) for i, each in enumerate(ordinary)]
+        waits = [pool.submit(time_answer, *each, delay=i / 10) for i, each in enumerate(ordinary)]
         assert max(wait.result() for wait in waits) < 4, "ordinary work waited for the slow sets"
 
     for connection in crowd:

@@ -1,8 +1,6 @@
 #!/usr/bin/env python3
 """Sends the built server the largest tables whose lines would show their blanks to be small."""
-import time
-
-from run import rng, round_trip, running_server, table
+from harness import rng, round_trip, running_server, table, time_answer
 
 with running_server():
     # Hundreds of lines in each have only small counts, and a total that just reaches the minimum.
@@ -11,6 +9,4 @@ with running_server():
         table(50, 1000, lambda: rng.choice([3] * 49 + [10**9]), minimum=150),
         table(223, 223, lambda: 4_484_305, minimum=10**9),
     ]:
-        start = time.monotonic()
-        round_trip([sent])
-        assert time.monotonic() - start < 60, "a table took a minute, and should take seconds"
+        assert time_answer(round_trip, [sent]) < 60, "a table took a minute, and should take seconds"
