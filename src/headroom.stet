@@ -30,24 +30,7 @@ spec fn fits(guess: [Int], cells: [Int?], total: Int) -> Bool {
   }
 }
 
-// The last check of that rule. It shares no code with the search for blanks.
-pub fn all_have_headroom(public: [List<Int?>], width: Size, minimum: Minimum) -> Bool {
-  require public.size >= 1, width >= 1, public.all(row => row.size == width)
-  claim if result {
-    every row in public { has_headroom(row, minimum) }
-  }
-
-  claim if result {
-    every c in 0..width { has_headroom(public.map(row => row[c]), minimum) }
-  }
-
-  for column in 0..width {
-    if not leaves_enough(public.map(row => row[column]), minimum) { return false }
-  }
-
-  public.all(row => leaves_enough(row, minimum))
-}
-
+// Checks that rule. It shares no code with the searches for blanks.
 pub fn leaves_enough(line: [Int?], minimum: Minimum) -> Bool {
   require line.size >= 1
   claim if result { has_headroom(line, minimum) }

@@ -3,6 +3,7 @@ import json { Json }
 import ./drift
 import ./grid { Cell, Grid, true_figure }
 import ./headroom { has_headroom }
+import ./line_check
 import ./percent { Percent, percents_for }
 import ./protect
 import ./reasons { Reasons }
@@ -107,7 +108,10 @@ pub fn publish(request: Request) -> Publication {
   cells = blanked(counts, request.minimum, further)
 
   // The search is tested and not proved, so nothing leaves on its word alone.
-  if has_lone_blank(cells, counts.width) { panic("the search left a blank alone in its line") }
+  if not line_check.rows_and_columns_are_safe(cells, counts.width, request.minimum) {
+    panic("the search left a blank alone in its line, or plainly small")
+  }
+
   proof secrecy.true_table_adds_up(request.counts, secrecy.Guess {
     rows: counts.rows,
     width: counts.width,
@@ -115,10 +119,6 @@ pub fn publish(request: Request) -> Publication {
 
   if not secrecy.is_drift(drift.find(counts, cells), counts.rows, cells, counts.width) {
     panic("the search left a blank exposed")
-  }
-
-  if not headroom.all_have_headroom(cells, counts.width, request.minimum) {
-    panic("the search left a blank plainly small")
   }
 
   public = PublicTable {
@@ -215,18 +215,6 @@ fn blanked(counts: Grid, minimum: Int, further: Map<Cell, Cell>) -> List<List<In
     count = counts.at(cell)
     if is_small(count, minimum) or further.has(cell) { none } else { some(count) }
   }))
-}
-
-fn has_lone_blank(cells: [List<Int?>], width: Size) -> Bool {
-  require cells.all(row => row.size == width)
-  claim result or every row in cells { row.count(cell => cell is none) != 1 }
-  claim result or every c in 0..width { cells.count(row => row[c] is none) != 1 }
-
-  for column in 0..width {
-    if cells.count(row => row[column] is none) == 1 { return true }
-  }
-
-  cells.any(row => row.count(cell => cell is none) == 1)
 }
 
 pub fn with_total_label(labels: [Text]) -> List<Text> { labels + [total_label] }

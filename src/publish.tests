@@ -101,12 +101,6 @@ test "zeros and counts at the minimum are published" {
   expect picture(request_for([[1, 1]], 1)) == "1 1 2 | 1 1 2"
 }
 
-test "the check finds a lone blank in a row or in a column" {
-  expect has_lone_blank([[none, 1], [none, 2]], 2)
-  expect has_lone_blank([[none, none], [1, 2]], 2)
-  expect not has_lone_blank([[none, none], [none, none]], 2)
-}
-
 fn add_totals(counts: [List<Count>]) -> List<List<Int>> {
   var rows = counts.map(row => row.map(count => Int(count)))
   rows.push(List.filled_by(counts[0].size, column => counts.sum(row => row[column])))

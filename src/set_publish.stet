@@ -1,6 +1,6 @@
 // Makes the tables of a set that may be published, and the reasons that go beside each.
 import ./grid { Cell }
-import ./headroom { has_headroom }
+import ./line_check { is_safe_line }
 import ./percent { percents_for }
 import ./publish { PublicTable, Publication, is_blank, is_labelled, is_small, with_total_label }
 import ./reasons { Blank, Protection, Reasons, SmallCount }
@@ -127,11 +127,6 @@ spec fn has_safe_lines(cells: [List<List<Int?>>], last: Place, minimum: Int) -> 
     and every r in 0..=last.row {
       every c in 0..=last.column { is_safe_line(cells.map(rows => rows[r][c]), minimum) }
     }
-}
-
-spec fn is_safe_line(line: [Int?], minimum: Int) -> Bool {
-  opaque
-  line.count(cell => cell is none) != 1 and has_headroom(line, minimum)
 }
 
 // The reasons list a table's blanks once each, and no other cell. A blank is called small just when
@@ -267,37 +262,9 @@ fn all_lines_are_safe(cells: [List<List<Int?>>], last: Place, minimum: Minimum) 
   )
   claim if result { has_safe_lines(cells, last, minimum) }
 
-  for t, rows in cells {
-    invariant every earlier in cells[..t] {
-      every c in 0..=last.column { is_safe_line(earlier.map(row => row[c]), minimum) }
-    }
-
-    for column in 0..last.column + 1 {
-      invariant every c in 0..column { is_safe_line(rows.map(row => row[c]), minimum) }
-
-      if not is_safe(rows.map(row => row[column]), minimum) { return false }
-    }
-  }
-
-  for row in 0..last.row + 1 {
-    invariant every r in 0..row {
-      every c in 0..=last.column { is_safe_line(cells.map(rows => rows[r][c]), minimum) }
-    }
-
-    for column in 0..last.column + 1 {
-      invariant every c in 0..column { is_safe_line(cells.map(rows => rows[row][c]), minimum) }
-
-      if not is_safe(cells.map(rows => rows[row][column]), minimum) { return false }
-    }
-  }
-
-  cells.all(rows => rows.all(row => is_safe(row, minimum)))
-}
-
-fn is_safe(line: [Int?], minimum: Minimum) -> Bool {
-  claim if result { is_safe_line(line, minimum) }
-
-  line.count(cell => cell is none) != 1 and headroom.leaves_enough(line, minimum)
+  (height, width) = (last.row + 1, last.column + 1)
+  cells.all(rows => line_check.rows_and_columns_are_safe(rows, width, minimum))
+    and line_check.lines_through_are_safe(cells, height, width, minimum)
 }
 
 // Lists one table's small counts and then its further blanks, each in reading order.
