@@ -1,27 +1,17 @@
-// Makes the table that may be published, and the reasons that go beside it.
-import json { Json }
+// Publishes a table that's sent alone. publication.stet says how that differs from a set.
 import ./drift
 import ./grid { Cell, Grid, true_figure }
 import ./headroom { has_headroom }
 import ./line_check
-import ./percent { Percent, percents_for }
+import ./percent
 import ./protect
-import ./reasons { Reasons }
-import ./request { Label, Request, total_label }
-import ./secrecy
-
-// Every blank is a none, whatever its reason. The minimum is left out, since it would tell a reader
-// how small some of the blanks are.
-pub data PublicTable is Json {
-  region: Text,
-  title: Text?,
-  rows: List<Text>,
-  columns: List<Text>,
-  cells: List<List<Int?>>,
-  percents: List<List<Percent?>>?,
+import ./publication {
+  Heading, PublicTable, Publication, differs_only_in_percents, has_same_blanks, is_blank,
+  is_labelled, is_small,
 }
-
-pub data Publication { public: PublicTable, internal: Reasons }
+import ./reasons
+import ./request { Request }
+import ./secrecy
 
 pub fn publish(request: Request) -> Publication {
   // The table keeps its names and its shape, with a row and a column added for the totals.
@@ -121,16 +111,9 @@ pub fn publish(request: Request) -> Publication {
     panic("the search left a blank exposed")
   }
 
-  public = PublicTable {
-    region: request.region,
-    title: request.title,
-    rows: with_total_label(request.rows),
-    columns: with_total_label(request.columns),
-    cells,
-    percents: percents_for(cells, request.percent_of),
-  }
-
-  Publication { public, internal: reasons.explain(request, small, further) }
+  Request { region, title, minimum, rows, columns, percent_of, .. } = request
+  heading = Heading { region, title, minimum, rows, columns, percent_of }
+  Publication.new(heading, cells, reasons.explain(small, further))
 }
 
 spec fn has_small_count(request: Request) -> Bool {
@@ -143,18 +126,6 @@ spec fn has_small_count_at(request: Request, cell: Cell) -> Bool {
   cell.row <= request.rows.size
     and cell.column <= request.columns.size
     and 0 < true_figure(request.counts, cell.row, cell.column) < request.minimum
-}
-
-pub spec fn is_blank(cells: [List<Int?>], cell: Cell) -> Bool {
-  cell.row < cells.size
-    and cell.column < cells[cell.row].size
-    and cells[cell.row][cell.column] is none
-}
-
-pub spec fn is_labelled(public: [Text], sent: [Label]) -> Bool {
-  public.size == sent.size + 1
-    and public[sent.size] == "Total"
-    and every i in 0..sent.size { public[i] == sent[i] }
 }
 
 // Two tables with the same names, the same cells blank and the same figures elsewhere are published
@@ -191,23 +162,12 @@ pub proof fn percents_change_nothing_else(request: Request) {
   }
 }
 
-pub spec fn differs_only_in_percents(asked: Publication, usual: Publication) -> Bool {
-  usual.public == PublicTable { ..asked.public, percents: none }
-    and usual.internal == asked.internal
-}
-
 // Other labels, another title or another name never move a blank, so a table can be translated.
 pub proof fn names_move_no_blank(a: Request, b: Request) {
   require a.minimum == b.minimum, a.counts == b.counts, a.values == b.values
   require a.rows.size == b.rows.size, a.columns.size == b.columns.size
   claim if publish(a) returns first and publish(b) returns second { has_same_blanks(first, second) }
 }
-
-pub spec fn has_same_blanks(a: Publication, b: Publication) -> Bool {
-  a.public.cells == b.public.cells and a.internal.blanks == b.internal.blanks
-}
-
-pub fn is_small(count: Int, minimum: Int) -> Bool { 0 < count < minimum }
 
 fn blanked(counts: Grid, minimum: Int, further: Map<Cell, Cell>) -> List<List<Int?>> {
   List.filled_by(counts.height(), row => List.filled_by(counts.width, column => {
@@ -216,5 +176,3 @@ fn blanked(counts: Grid, minimum: Int, further: Map<Cell, Cell>) -> List<List<In
     if is_small(count, minimum) or further.has(cell) { none } else { some(count) }
   }))
 }
-
-pub fn with_total_label(labels: [Text]) -> List<Text> { labels + [total_label] }

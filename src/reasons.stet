@@ -1,7 +1,6 @@
 // The internal record of why each cell of a public table is blank.
 import json { Json }
 import ./grid { Cell }
-import ./request { Request }
 
 // This holds no counts, but it says which blanks are small, so it mustn't be published.
 pub data Reasons is Json { region: Text, title: Text?, minimum: Int, blanks: List<Blank> }
@@ -27,15 +26,12 @@ pub spec fn Blank.cell(self) -> Cell {
 }
 
 // Lists the small counts and then the further blanks, each in reading order.
-pub fn explain(request: Request, small: [Cell], further: Map<Cell, Cell>) -> Reasons {
-  claim result.region == request.region and result.title == request.title
-  claim result.minimum == request.minimum
+pub fn explain(small: [Cell], further: Map<Cell, Cell>) -> List<Blank> {
   claim every cell: Cell {
-    result.blanks.count(blank => blank.cell() == cell)
-      == small.count_of(cell) + Int(further.has(cell))
+    result.count(blank => blank.cell() == cell) == small.count_of(cell) + Int(further.has(cell))
   }
 
-  claim every blank in result.blanks {
+  claim every blank in result {
     match blank {
       :small(cell) => small.has(cell)
       :protective(protection) => protection.protects.table is none
@@ -64,10 +60,5 @@ pub fn explain(request: Request, small: [Cell], further: Map<Cell, Cell>) -> Rea
       == small.count_of(cell)
   }
 
-  Reasons {
-    region: request.region,
-    title: request.title,
-    minimum: request.minimum,
-    blanks: small.map(cell => Blank.small(cell)) + protections.map(each => Blank.protective(each)),
-  }
+  small.map(cell => Blank.small(cell)) + protections.map(each => Blank.protective(each))
 }

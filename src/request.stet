@@ -7,9 +7,6 @@ import ./percent { PercentOf }
 const max_labels = 1_000
 pub const max_cells = 50_000
 
-// The label of the last row and the last column of a public table, in English and in French.
-pub const total_label = "Total"
-
 pub type Count = Int where 0 <= it <= 1_000_000_000
 pub type Minimum = Int where 1 <= it <= 1_000_000_000
 pub type Name = Text where 1 <= it.size <= 500, "must have 1 to 500 bytes"

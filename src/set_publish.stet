@@ -1,9 +1,11 @@
-// Makes the tables of a set that may be published, and the reasons that go beside each.
+// Publishes the tables of a set. publication.stet says how that differs from a lone table.
 import ./grid { Cell }
 import ./line_check { is_safe_line }
-import ./percent { percents_for }
-import ./publish { PublicTable, Publication, is_blank, is_labelled, is_small, with_total_label }
-import ./reasons { Blank, Protection, Reasons, SmallCount }
+import ./percent
+import ./publication {
+  Heading, Publication, differs_only_in_percents, has_same_blanks, is_blank, is_labelled, is_small,
+}
+import ./reasons { Blank, Protection, SmallCount }
 import ./request { Minimum }
 import ./set_protect { Choice }
 import ./set_request { SetRequest }
@@ -40,24 +42,11 @@ pub fn publish_set(set: SetRequest) -> List<Publication> {
 
   counts = stack.with_whole(set.parts.map(part => part.counts), set.rows.size, set.columns.size)
   (further, cells) = checked_blanks(set, counts)
+  SetRequest { title, minimum, rows, columns, percent_of, .. } = set
   tables = List.filled_by(cells.size, table => {
     region: Text = if table < set.parts.size { set.parts[table].region } else { set.region }
-    Publication {
-      public: PublicTable {
-        region,
-        title: set.title,
-        rows: with_total_label(set.rows),
-        columns: with_total_label(set.columns),
-        cells: cells[table],
-        percents: percents_for(cells[table], set.percent_of),
-      },
-      internal: Reasons {
-        region,
-        title: set.title,
-        minimum: set.minimum,
-        blanks: blanks_in(table, counts, set.minimum, further),
-      },
-    }
+    heading = Heading { region, title, minimum, rows, columns, percent_of }
+    Publication.new(heading, cells[table], blanks_in(table, counts, minimum, further))
   })
 
   prove cells_of(tables) == cells
@@ -172,7 +161,7 @@ pub proof fn percents_change_nothing_else(a: SetRequest, b: SetRequest) {
   require a.region == b.region, a.title == b.title, a.rows == b.rows, a.columns == b.columns
   require a.minimum == b.minimum, a.parts == b.parts, b.percent_of is none
   claim if publish_set(a) returns asked and publish_set(b) returns usual {
-    every t, table in asked { publish.differs_only_in_percents(table, usual[t]) }
+    every t, table in asked { differs_only_in_percents(table, usual[t]) }
   }
 }
 
@@ -181,7 +170,7 @@ pub proof fn names_move_no_blank(a: SetRequest, b: SetRequest) {
   require a.minimum == b.minimum, a.parts == b.parts
   require a.rows.size == b.rows.size, a.columns.size == b.columns.size
   claim if publish_set(a) returns first and publish_set(b) returns second {
-    every t, table in first { publish.has_same_blanks(table, second[t]) }
+    every t, table in first { has_same_blanks(table, second[t]) }
   }
 }
 

@@ -6,7 +6,8 @@ import runtime
 import tasks
 import server/listener
 import ./fault
-import ./publish { PublicTable, Publication }
+import ./publication { PublicTable, Publication }
+import ./publish
 import ./reasons { Reasons }
 import ./request { Request, refusal_message }
 import ./set_publish { publish_set }
