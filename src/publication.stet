@@ -10,7 +10,7 @@
 import json { Json }
 import ./grid { Cell }
 import ./percent { Percent, PercentOf, percents_for }
-import ./reasons { Blank, Reasons }
+import ./reasons { Blank, FurtherBlanks, Reasons }
 import ./request { Label }
 
 // Every blank is a none, whatever its reason. The minimum is left out, since it would tell a reader
@@ -62,6 +62,40 @@ const total_label = "Total"
 fn with_total_label(labels: [Text]) -> List<Text> { labels + [total_label] }
 
 pub fn is_small(count: Int, minimum: Int) -> Bool { 0 < count < minimum }
+
+// In reading order. Here and below, `counts` includes the totals.
+pub fn small_cells(counts: [List<Int>], width: Size, minimum: Int) -> List<Cell> {
+  require counts.all(row => row.size == width)
+  claim every cell in result {
+    cell.row < counts.size
+      and cell.column < width
+      and is_small(counts[cell.row][cell.column], minimum)
+  }
+
+  claim every cell: Cell {
+    result.count_of(cell) == Int(
+      cell.row < counts.size
+        and cell.column < width
+        and is_small(counts[cell.row][cell.column], minimum)
+    )
+  }
+
+  grid.cells_of(counts.size, width).filter(cell => is_small(counts[cell.row][cell.column], minimum))
+}
+
+pub fn blanked(
+  counts: [List<Int>],
+  width: Size,
+  minimum: Int,
+  further: FurtherBlanks,
+) -> List<List<Int?>> {
+  require counts.all(row => row.size == width)
+
+  List.filled_by(counts.size, row => List.filled_by(width, column => {
+    count = counts[row][column]
+    if is_small(count, minimum) or further.has(Cell { row, column }) { none } else { some(count) }
+  }))
+}
 
 pub spec fn is_blank(cells: [List<Int?>], cell: Cell) -> Bool {
   cell.row < cells.size

@@ -1,6 +1,6 @@
 // Publishes a table that's sent alone. publication.stet says how that differs from a set.
 import ./drift
-import ./grid { Cell, Grid, true_figure }
+import ./grid { Cell, true_figure }
 import ./headroom { has_headroom }
 import ./line_check
 import ./percent
@@ -9,7 +9,7 @@ import ./publication {
   Heading, PublicTable, Publication, differs_only_in_percents, has_same_blanks, is_blank,
   is_labelled, is_small,
 }
-import ./reasons
+import ./reasons { FurtherBlanks, SmallCount }
 import ./request { Request }
 import ./secrecy
 
@@ -89,13 +89,17 @@ pub fn publish(request: Request) -> Publication {
 
   counts = grid.with_totals(request.counts, request.columns.size)
   values = grid.with_totals(request.values else request.counts, request.columns.size)
-  small = counts.cells().filter(cell => is_small(counts.at(cell), request.minimum))
-  further = protect.further_blanks(counts, values, small, request.minimum)
+  small = publication.small_cells(counts.rows, counts.width, request.minimum)
+  further = with_small_counts(protect.further_blanks(counts, values, small, request.minimum))
   prove if small.size > 0 { has_small_count(request) } by {
     prove is_small(true_figure(request.counts, small[0].row, small[0].column), request.minimum)
   }
 
-  cells = blanked(counts, request.minimum, further)
+  prove every cell, protects in further {
+    counts.is_positive_at(cell) and not small.has(cell) and small.has(protects.cell())
+  }
+
+  cells = publication.blanked(counts.rows, counts.width, request.minimum, further)
 
   // The search is tested and not proved, so nothing leaves on its word alone.
   if not line_check.rows_and_columns_are_safe(cells, counts.width, request.minimum) {
@@ -114,6 +118,17 @@ pub fn publish(request: Request) -> Publication {
   Request { region, title, minimum, rows, columns, percent_of, .. } = request
   heading = Heading { region, title, minimum, rows, columns, percent_of }
   Publication.new(heading, cells, reasons.explain(small, further))
+}
+
+// Gives each protected count as the reasons do, which for a lone table is without a `table`.
+fn with_small_counts(further: Map<Cell, Cell>) -> FurtherBlanks {
+  claim every cell, protects in result {
+    protects.table is none and further.get(cell) == protects.cell()
+  }
+
+  var blanks = FurtherBlanks()
+  for cell, Cell { row, column } in further { blanks[cell] = SmallCount { row, column } }
+  blanks
 }
 
 spec fn has_small_count(request: Request) -> Bool {
@@ -167,12 +182,4 @@ pub proof fn names_move_no_blank(a: Request, b: Request) {
   require a.minimum == b.minimum, a.counts == b.counts, a.values == b.values
   require a.rows.size == b.rows.size, a.columns.size == b.columns.size
   claim if publish(a) returns first and publish(b) returns second { has_same_blanks(first, second) }
-}
-
-fn blanked(counts: Grid, minimum: Int, further: Map<Cell, Cell>) -> List<List<Int?>> {
-  List.filled_by(counts.height(), row => List.filled_by(counts.width, column => {
-    cell = Cell { row, column }
-    count = counts.at(cell)
-    if is_small(count, minimum) or further.has(cell) { none } else { some(count) }
-  }))
 }

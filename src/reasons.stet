@@ -16,6 +16,9 @@ pub data Protection { row: Size, column: Size, protects: SmallCount }
 // Only in a set does it have a `table`, which is that table's position in the reply.
 pub data SmallCount { table: Size? = none, row: Size, column: Size }
 
+// One table's further blanks, each with the small count that it protects.
+pub type FurtherBlanks = Map<Cell, SmallCount>
+
 pub spec fn SmallCount.cell(self) -> Cell { Cell { row: @row, column: @column } }
 
 pub spec fn Blank.cell(self) -> Cell {
@@ -26,7 +29,7 @@ pub spec fn Blank.cell(self) -> Cell {
 }
 
 // Lists the small counts and then the further blanks, each in reading order.
-pub fn explain(small: [Cell], further: Map<Cell, Cell>) -> List<Blank> {
+pub fn explain(small: [Cell], further: FurtherBlanks) -> List<Blank> {
   claim every cell: Cell {
     result.count(blank => blank.cell() == cell) == small.count_of(cell) + Int(further.has(cell))
   }
@@ -34,17 +37,12 @@ pub fn explain(small: [Cell], further: Map<Cell, Cell>) -> List<Blank> {
   claim every blank in result {
     match blank {
       :small(cell) => small.has(cell)
-      :protective(protection) => protection.protects.table is none
-        and further.get(blank.cell()) == protection.protects.cell()
+      :protective(protection) => further.get(blank.cell()) == protection.protects
     }
   }
 
   protections = further
-    .map((cell, protected) => Protection {
-      row: cell.row,
-      column: cell.column,
-      protects: SmallCount { row: protected.row, column: protected.column },
-    })
+    .map((cell, protects) => Protection { row: cell.row, column: cell.column, protects })
     .sorted_by(each => (each.row, each.column))
   prove every cell: Cell {
     further.entry_list().count(entry => entry.key == cell) == Int(further.has(cell))

@@ -5,11 +5,11 @@ import ./percent
 import ./publication {
   Heading, Publication, differs_only_in_percents, has_same_blanks, is_blank, is_labelled, is_small,
 }
-import ./reasons { Blank, Protection, SmallCount }
+import ./reasons { Blank, FurtherBlanks, Protection, SmallCount }
 import ./request { Minimum }
 import ./set_protect { Choice }
-import ./set_request { SetRequest }
-import ./set_secrecy
+import ./set_request { Part, SetRequest }
+import ./set_secrecy { Change }
 import ./stack { Place, Stack, true_figure_in }
 
 // Returns the parts' tables in the order sent, and then the whole's.
@@ -41,12 +41,18 @@ pub fn publish_set(set: SetRequest) -> List<Publication> {
   }
 
   counts = stack.with_whole(set.parts.map(part => part.counts), set.rows.size, set.columns.size)
-  (further, cells) = checked_blanks(set, counts)
+  (further, shifts) = search(set.parts, counts, set.minimum)
+  cells = all_blanked(counts, set.minimum, further)
+  check_blanks(set, counts, further, shifts, cells)
+
   SetRequest { title, minimum, rows, columns, percent_of, .. } = set
   tables = List.filled_by(cells.size, table => {
     region: Text = if table < set.parts.size { set.parts[table].region } else { set.region }
     heading = Heading { region, title, minimum, rows, columns, percent_of }
-    Publication.new(heading, cells[table], blanks_in(table, counts, minimum, further))
+    small = publication.small_cells(counts.tables[table], columns.size + 1, minimum)
+    blanks = reasons.explain(small, further[table])
+    prove explains(set, table, cells[table], blanks)
+    Publication.new(heading, cells[table], blanks)
   })
 
   prove cells_of(tables) == cells
@@ -75,6 +81,27 @@ spec fn has_small_count_at(set: SetRequest, table: Int, row: Int, column: Int) -
 spec fn has_small_count(set: SetRequest) -> Bool {
   any place: Place {
     has_small_count_at(set, place.table, place.row, place.column)
+  }
+}
+
+spec fn has_figures_of(set: SetRequest, counts: Stack) -> Bool {
+  counts.last == last_place(set) and every t in 0..=set.parts.size {
+    every r in 0..=set.rows.size {
+      every c in 0..=set.columns.size { counts.tables[t][r][c] == figure(set, t, r, c) }
+    }
+  }
+}
+
+// Each further blank of a table is neither 0 nor small, and names a small count.
+spec fn is_justified(set: SetRequest, table: Int, further: FurtherBlanks) -> Bool {
+  every cell: Cell {
+    if further.get(cell) is some(protects) {
+      cell.row <= set.rows.size
+        and cell.column <= set.columns.size
+        and figure(set, table, cell.row, cell.column) >= set.minimum
+        and protects.table is some(other)
+        and has_small_count_at(set, other, protects.row, protects.column)
+    }
   }
 }
 
@@ -174,30 +201,22 @@ pub proof fn names_move_no_blank(a: SetRequest, b: SetRequest) {
   }
 }
 
-// Returns the further blanks, and every table's public cells. The search is tested and not proved,
-// so nothing leaves on its word alone.
-fn checked_blanks(set: SetRequest, counts: Stack) -> (Map<Place, Place>, List<List<List<Int?>>>) {
-  proved require counts.last == last_place(set) and every t in 0..=set.parts.size {
-    every r in 0..=set.rows.size {
-      every c in 0..=set.columns.size { counts.tables[t][r][c] == figure(set, t, r, c) }
-    }
-  }
+// The search is tested and not proved, so nothing leaves on its word alone.
+fn check_blanks(
+  set: SetRequest,
+  counts: Stack,
+  further: [FurtherBlanks],
+  shifts: [List<Change>],
+  cells: [List<List<Int?>>],
+) {
+  proved require has_figures_of(set, counts), further.size == set.parts.size + 1
+  proved require cells == all_blanked(counts, set.minimum, further)
+  claim every t, blanks in further { is_justified(set, t, blanks) }
+  claim shows_only_what_it_may(set, cells)
+  claim has_safe_lines(cells, last_place(set), set.minimum)
+  claim set_secrecy.keeps_every_secret(cells, counts.last)
 
-  claim result.1 == blanked(counts, set.minimum, result.0)
-  claim all_have_cause(result.0, counts, set.minimum)
-  claim has_safe_lines(result.1, last_place(set), set.minimum)
-  claim set_secrecy.keeps_every_secret(result.1, counts.last)
-
-  values = stack.with_whole(
-    set.parts.map(part => part.values else part.counts),
-    set.rows.size,
-    set.columns.size,
-  )
-  Choice { further, shifts } = set_protect.choose(counts, values, search_order(set), set.minimum)
-  cells = blanked(counts, set.minimum, further)
-  if not all_have_cause(further, counts, set.minimum) {
-    panic("the search blanked a cell without cause")
-  }
+  if not all_have_cause(set, counts, further) { panic("the search blanked a cell without cause") }
 
   proof set_secrecy.true_set_adds_up(
     set.parts.map(part => part.counts),
@@ -211,37 +230,68 @@ fn checked_blanks(set: SetRequest, counts: Stack) -> (Map<Place, Place>, List<Li
   if not all_lines_are_safe(cells, counts.last, set.minimum) {
     panic("the search left a blank alone in its line, or plainly small")
   }
+}
 
-  (further, cells)
+// Returns each table's further blanks, and the evidence that no blank can be worked out.
+fn search(
+  parts: [Part],
+  counts: Stack,
+  minimum: Minimum,
+) -> (List<FurtherBlanks>, List<List<Change>>) {
+  claim result.0.size == counts.tables.size
+
+  worths = parts.map(part => part.values else part.counts)
+  values = stack.with_whole(worths, counts.last.row, counts.last.column)
+  Choice { further, shifts } = set_protect.choose(counts, values, search_order(parts), minimum)
+  (by_table(further, counts.tables.size), shifts)
 }
 
 // The blanks mustn't depend on how the parts are listed, or a set that was sent again could show a
 // cell that it hid before. No two parts have the same name, so there are no ties.
-fn search_order(set: SetRequest) -> List<Size> {
-  var order: List<Size> = List.filled_by(set.parts.size, table => table)
-  keys = set.parts.map(part => (part.counts, part.values else part.counts, part.region))
+fn search_order(parts: [Part]) -> List<Size> {
+  var order: List<Size> = List.filled_by(parts.size, table => table)
+  keys = parts.map(part => (part.counts, part.values else part.counts, part.region))
   order.sort_with((a, b) => keys[a] < keys[b])
-  order + [set.parts.size]
+  order + [parts.size]
 }
 
-fn blanked(counts: Stack, minimum: Int, further: Map<Place, Place>) -> List<List<List<Int?>>> {
-  List.filled_by(counts.last.table + 1, table => {
-    List.filled_by(counts.last.row + 1, row => List.filled_by(counts.last.column + 1, column => {
-      place = Place { table, row, column }
-      count = counts.at(place)
-      if is_small(count, minimum) or further.has(place) { none } else { some(count) }
-    }))
+fn by_table(further: Map<Place, Place>, tables: Size) -> List<FurtherBlanks> {
+  claim result.size == tables
+
+  var blanks = List.filled(tables, FurtherBlanks())
+  for place, Place { table, row, column } in further {
+    cell = Cell { row: place.row, column: place.column }
+    blanks[place.table][cell] = SmallCount { table, row, column }
+  }
+
+  blanks
+}
+
+fn all_blanked(counts: Stack, minimum: Int, further: [FurtherBlanks]) -> List<List<List<Int?>>> {
+  require further.size == counts.tables.size
+
+  List.filled_by(counts.tables.size, table => {
+    publication.blanked(counts.tables[table], counts.last.column + 1, minimum, further[table])
   })
 }
 
-// Whether each further blank is neither 0 nor small, and names a small count.
-fn all_have_cause(further: Map<Place, Place>, counts: Stack, minimum: Minimum) -> Bool {
-  further.all((place, protected) => {
-    counts.has(place)
-      and counts.at(place) >= minimum
-      and counts.has(protected)
-      and is_small(counts.at(protected), minimum)
-  })
+fn all_have_cause(set: SetRequest, counts: Stack, further: [FurtherBlanks]) -> Bool {
+  proved require has_figures_of(set, counts), further.size == set.parts.size + 1
+  claim if result {
+    every t, blanks in further { is_justified(set, t, blanks) }
+  }
+
+  every table, blanks in further {
+    blanks.all((cell, protects) => {
+      blank = Place { table, row: cell.row, column: cell.column }
+      other = protects.table else return false
+      small = Place { table: other, row: protects.row, column: protects.column }
+      counts.has(blank)
+        and counts.at(blank) >= set.minimum
+        and counts.has(small)
+        and is_small(counts.at(small), set.minimum)
+    })
+  }
 }
 
 fn all_lines_are_safe(cells: [List<List<Int?>>], last: Place, minimum: Minimum) -> Bool {
@@ -254,59 +304,4 @@ fn all_lines_are_safe(cells: [List<List<Int?>>], last: Place, minimum: Minimum) 
   (height, width) = (last.row + 1, last.column + 1)
   cells.all(rows => line_check.rows_and_columns_are_safe(rows, width, minimum))
     and line_check.lines_through_are_safe(cells, height, width, minimum)
-}
-
-// Lists one table's small counts and then its further blanks, each in reading order.
-fn blanks_in(table: Size, counts: Stack, minimum: Int, further: Map<Place, Place>) -> List<Blank> {
-  require table <= counts.last.table
-  claim every cell: Cell {
-    place = place_in(table, cell)
-    result.count(blank => blank.cell() == cell)
-      == if counts.has(place) {
-        Int(is_small(counts.at(place), minimum)) + Int(further.has(place))
-      } else {
-        0
-      }
-  }
-
-  claim every blank in result {
-    match blank {
-      :small(cell) =>
-        counts.has(place_in(table, cell)) and is_small(counts.at(place_in(table, cell)), minimum)
-      :protective(Protection { row, column, protects }) => further.get(Place { table, row, column })
-          is some(other)
-        and protects == SmallCount { table: other.table, row: other.row, column: other.column }
-    }
-  }
-
-  cells = grid.cells_of(counts.last.row + 1, counts.last.column + 1)
-  var small = List<Blank>(), protective = List<Blank>()
-  for at, cell in cells {
-    invariant every each: Cell {
-      small.count(blank => blank.cell() == each)
-        == if counts.has(place_in(table, each))
-            and is_small(counts.at(place_in(table, each)), minimum) {
-              cells[..at].count_of(each)
-            } else {
-              0
-            }
-    }
-
-    invariant every each: Cell {
-      protective.count(blank => blank.cell() == each)
-        == if further.has(place_in(table, each)) { cells[..at].count_of(each) } else { 0 }
-    }
-
-    if is_small(counts.at(place_in(table, cell)), minimum) { small.push(:small(cell)) }
-    if further.get(place_in(table, cell)) is some(other) {
-      protects = SmallCount { table: other.table, row: other.row, column: other.column }
-      protective.push(:protective(Protection { row: cell.row, column: cell.column, protects }))
-    }
-  }
-
-  small + protective
-}
-
-fn place_in(table: Size, cell: Cell) -> Place {
-  Place { table, row: cell.row, column: cell.column }
 }
