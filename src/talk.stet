@@ -1,28 +1,21 @@
-// Handles one connection. A frame is one line of JSON, in either direction.
+// Handles one connection: reads each line in turn, and sends its answer.
 import cores
-import json { Json }
+import json
 import net
 import runtime
 import tasks
 import server/listener
 import ./fault
-import ./publication { PublicTable, Publication }
-import ./publish
-import ./reasons { Reasons }
+import ./frames { answer, error_line, frames_for }
 import ./request { Request, refusal_message }
 import ./set_publish { publish_set }
-import ./set_request { SetRequest }
+import ./set_request
+import ./workload { Workload }
 
 const max_line_size = 4 << 20
 
 // How much of a stream an analyst can send before reading any of the replies.
 const max_read_ahead = 32 << 20
-
-// Answering a table was measured to take about 300 bytes for each cell.
-const memory_per_cell = 500
-
-// A set took up to about 1,200 bytes for each figure, counting the totals.
-const memory_per_figure = 1_300
 
 pub const options: listener.Options = listener.Options {
   files_per_connection: 0,
@@ -30,61 +23,6 @@ pub const options: listener.Options = listener.Options {
   shutdown_timeout: 20s,
   queues_new_callers: false,  // On one core, a newcomer would wait behind all the slow tables.
   limits: tasks.Limits { cpu: :per_slice(60s), memory: 256 << 20 },
-}
-
-type Frame = public(PublicTable) | internal(Reasons) | error(Refusal)
-data Refusal { message: Text }
-Frame is Json { tag = :member("frame") }
-
-fn Frame.line(self) -> Text { "{json.encode(self)}\n" }
-
-fn error_line(message: Str) -> Text {
-  claim result.parts('\n').size == 2 and result.parts('\n')[1].is_empty()
-  claim json.spells(result.parts('\n')[0], Frame.error(Refusal { message }))
-
-  Frame.error(Refusal { message }).line()
-}
-
-fn answer(request: Request) -> Text {
-  // The reply is two lines, which any JSON reader takes for the public table and for its reasons.
-  claim result.parts('\n').size == 3 and result.parts('\n')[2].is_empty()
-  claim if publish.publish(request) returns made {
-    json.spells(result.parts('\n')[0], Frame.public(made.public))
-      and json.spells(result.parts('\n')[1], Frame.internal(made.internal))
-  }
-
-  frames_for(publish.publish(request))
-}
-
-fn frames_for(take table: Publication) -> Text {
-  claim result.parts('\n').size == 3 and result.parts('\n')[2].is_empty()
-  claim json.spells(result.parts('\n')[0], Frame.public(table.public))
-  claim json.spells(result.parts('\n')[1], Frame.internal(table.internal))
-
-  Publication { public, internal } = take table
-  Frame.public(public).line() + Frame.internal(internal).line()
-}
-
-// Where `publish.reasons_never_show` finds two tables alike, their public frames have the same
-// bytes.
-pub proof fn reasons_never_show_in_a_frame(a: Request, b: Request) {
-  require a.region == b.region, a.title == b.title, a.rows == b.rows, a.columns == b.columns
-  require a.percent_of == b.percent_of
-  claim if answer(a) returns first and answer(b) returns second {
-    if publish.publish(a) returns made_a
-        and publish.publish(b) returns made_b
-        and publish.look_alike(a, made_a.public, b, made_b.public) {
-      first.parts('\n')[0] == second.parts('\n')[0]
-    }
-  }
-
-  publish.reasons_never_show(a, b)
-}
-
-// The same goes for `set_publish.reasons_never_show`, since a public frame has only its table.
-pub proof fn public_frame_ignores_reasons(a: Publication, b: Publication) {
-  require a.public == b.public
-  claim frames_for(a).parts('\n')[0] == frames_for(b).parts('\n')[0]
 }
 
 pub fn handle_connection(edit connection: listener.Connection) {
@@ -138,9 +76,7 @@ pub fn handle_connection(edit connection: listener.Connection) {
 
     // The largest tables take seconds, which mustn't hold up other analysts. Only the end of a
     // shutdown cancels this work.
-    cell_count = request.rows.size * request.columns.size
-    connection.reserve_memory(cell_count * memory_per_cell)
-    runtime.set_tenant(tenant_for(address_tenant, cell_count, is_set: false))
+    prepare_for(edit connection, workload.of_table(request), address_tenant)
     frames = cores.compute(() => answer(request)) else fail listener.EndReason.draining
     connection.send_while_reading(frames, max_read_ahead)
   }
@@ -173,9 +109,7 @@ fn answer_set(edit connection: listener.Connection, line: [u8], address_tenant: 
     return
   }
 
-  connection.reserve_memory(memory_for(set))
-  cell_count = set.parts.size * set.rows.size * set.columns.size
-  runtime.set_tenant(tenant_for(address_tenant, cell_count, is_set: true))
+  prepare_for(edit connection, workload.of_set(set), address_tenant)
   tables = cores.compute(() => publish_set(set)) else fail listener.EndReason.draining
 
   // Each table repeats the labels, so a short line can have a reply of over 100 MB. It's written a
@@ -188,19 +122,10 @@ fn answer_set(edit connection: listener.Connection, line: [u8], address_tenant: 
   }
 }
 
-// Each table has its own labels, which are copied once more as they come back from `cores.compute`.
-fn memory_for(set: SetRequest) -> Int {
-  figures = (set.rows.size + 1) * (set.columns.size + 1)
-  labels = set.rows.sum(label => label.size) + set.columns.sum(label => label.size)
-  (set.parts.size + 1) * (figures * memory_per_figure + 2 * labels)
-}
-
-// Tenants take turns in `cores.compute`, but one tenant's work waits in line. The listener makes
-// each address a tenant, and analysts may share an address. So that their ordinary tables don't
-// wait behind large ones, this splits it by the number of digits in a table's size. A set takes
-// longer than a table of its size, so sets have tenants of their own.
-fn tenant_for(address_tenant: Int, cell_count: Int, is_set: Bool) -> Int {
-  address_tenant *% 13 +% (1 + cell_count.ilog10() + if is_set { 6 } else { 0 })
+// Waits until there's memory for the work, and has the next `cores.compute` wait in its queue.
+fn prepare_for(edit connection: listener.Connection, work: Workload, address_tenant: Int) {
+  connection.reserve_memory(work.memory)
+  runtime.set_tenant(work.tenant(address_tenant))
 }
 
 // The last line of a stream needs no line ending. If it was cut short, it won't be JSON.
