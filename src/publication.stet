@@ -9,9 +9,9 @@
 //   checked for that on every call.
 import json { Json }
 import ./grid { Cell }
+import ./naming { Label }
 import ./percent { Percent, PercentOf, percents_for }
 import ./reasons { Blank, FurtherBlanks, Reasons }
-import ./request { Label }
 
 // Every blank is a none, whatever its reason. The minimum is left out, since it would tell a reader
 // how small some of the blanks are.

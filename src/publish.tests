@@ -1,8 +1,9 @@
 import json
 import random
+import ./naming { Label }
 import ./reader
 import ./reasons { Protection, SmallCount }
-import ./request { Count, Label, Minimum }
+import ./request { Count, Minimum }
 import ./samples
 
 fn request_for(counts: [List<Count>], minimum: Minimum) -> Request {

@@ -1,8 +1,9 @@
 // The set of tables that an analyst sends, such as the towns of a county, and what makes one valid.
 import json { Json }
 import ./fault
+import ./naming { Label, Name, as_read }
 import ./percent { PercentOf }
-import ./request { Count, Label, Labels, Minimum, Name, as_read, has_shape, max_cells }
+import ./request { Count, Labels, Minimum, has_shape, max_cells }
 
 const max_parts = 1_000
 
