@@ -1,8 +1,8 @@
 // The table that an analyst sends, and what makes one valid.
 import json { Json }
-import ./fault
-import ./naming { Label, Name, reads_as_total }
+import ./naming { Label, Name }
 import ./percent { PercentOf }
+import ./refusal { Fault }
 
 const max_labels = 1_000
 pub const max_cells = 50_000
@@ -11,7 +11,7 @@ pub type Count = Int where 0 <= it <= 1_000_000_000
 pub type Minimum = Int where 1 <= it <= 1_000_000_000
 pub type Labels = List<Label> where 1 <= it.size <= max_labels, "must have 1 to 1000 labels"
 
-pub data Request is Json {
+pub data Request {
   region: Name,
   title: Name?,
   minimum: Minimum,
@@ -21,27 +21,71 @@ pub data Request is Json {
   values: List<List<Count>>? = none,  // What each cell is worth to readers, if not its count.
   percent_of: PercentOf? = none,
 }
-  where rows.size * columns.size <= max_cells, "a table can have at most 50000 counts",
-    has_shape(counts, rows.size, columns.size),
-    "counts must have a list for each row, with a number for each column",
-    if values is some(given) { has_shape(given, rows.size, columns.size) },
-    "values must have the same shape as counts"
+  where has_shape(counts, rows.size, columns.size),
+    if values is some(given) { has_shape(given, rows.size, columns.size) }
 
-pub fn has_shape(numbers: [List<Count>], height: Size, width: Size) -> Bool {
-  numbers.size == height and numbers.all(row => row.size == width)
+// A table as it's sent. Its shape is checked afterward, just as a part's is.
+data SentTable is Json {
+  region: Name,
+  title: Name?,
+  minimum: Minimum,
+  rows: Labels,
+  columns: Labels,
+  counts: List<List<Count>>,
+  values: List<List<Count>>? = none,
+  percent_of: PercentOf? = none,
+} where rows.size * columns.size <= max_cells, "a table can have at most 50000 counts"
+
+// Fails with a Refusal.
+pub fn decode(line: [u8]) -> Request {
+  // Once the library has read a table, only its shape gets it refused, and it's passed on
+  // unchanged.
+  claim every json.decode_strict<SentTable>(_) returned sent {
+    succeeds
+      == (has_shape(sent.counts, sent.rows.size, sent.columns.size)
+        and has_shape(sent.values else sent.counts, sent.rows.size, sent.columns.size))
+  }
+
+  claim if succeeds {
+    last json.decode_strict<SentTable>(line) returned SentTable {
+      region: result.region,
+      title: result.title,
+      minimum: result.minimum,
+      rows: result.rows,
+      columns: result.columns,
+      counts: result.counts,
+      values: result.values,
+      percent_of: result.percent_of,
+    }
+  }
+
+  sent = json.decode_strict<SentTable>(line) catch e { fail refusal.for_table_error(line, e) }
+  SentTable { region, title, minimum, rows, columns, counts, values, percent_of } = take sent
+  if shape_fault(counts, values, rows.size, columns.size) is some(fault) {
+    fail refusal.for_table_fault(fault)
+  }
+
+  Request { region, title, minimum, rows, columns, counts, values, percent_of }
 }
 
-// What to tell the analyst about a line that couldn't be read as a Request.
-pub fn refusal_message(line: [u8], error: json.Error) -> Text {
-  if label_at_fault(line, error) is some(label) and reads_as_total(label) {
-    "{error} (the label is {json.quote(label)})"
+pub fn shape_fault(
+  counts: [List<Count>],
+  values: List<List<Count>>?,
+  height: Size,
+  width: Size,
+) -> Fault? {
+  if not has_shape(counts, height, width) {
+    Fault {
+      field: "counts",
+      reason: "must have a list for each row, with a number for each column",
+    }
+  } else if values is some(given) and not has_shape(given, height, width) {
+    Fault { field: "values", reason: "must have the same shape as counts" }
   } else {
-    "{error}"
+    none
   }
 }
 
-fn label_at_fault(line: [u8], error: json.Error) -> Name? {
-  item = try fault.item_of(line, error)
-  if item.field != "rows" and item.field != "columns" { return none }
-  Name.of(try json.unquote(item.written))
+pub fn has_shape(numbers: [List<Count>], height: Size, width: Size) -> Bool {
+  numbers.size == height and numbers.all(row => row.size == width)
 }

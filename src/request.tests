@@ -19,7 +19,7 @@ fn is_accepted(
   }
 
   line = draft.line().replace("[7]", "[{count}]")
-  _ = json.decode_strict<Request>(line) catch _ { return false }
+  _ = decode(line) catch _ { return false }
   true
 }
 
@@ -108,8 +108,8 @@ test "a total's label is quoted, however the line is spelled and whatever else i
   field = each("rows", "columns", `r\u006fws`)
   rest = each("", `,"minimum":5,"minimum":5`, `,"rows":["b","Totals"]`, `,"x\ud83d":1`)
   line = each("", "\u{feff}") + "\{ \"{field}\" : [ \"é\" , \"Totaux\" ] {rest}}"
-  _ = json.decode_strict<Request>(line) catch e {
-    expect refusal_message(line, e).ends_with(`(the label is "Totaux")`)
+  _ = decode(line) catch e {
+    expect e.message.ends_with(`(the label is "Totaux")`)
     return
   }
 

@@ -1,15 +1,16 @@
 import random
 import ./drafts { Draft, elk_valley }
+import ./submission
 import ./samples { invisible_chars, with_char_anywhere }
 
-fn refusal(line: Str) -> Text? {
-  _ = decode(line) catch e { return e.message }
+fn message_for(line: Str) -> Text? {
+  _ = submission.decode(line) catch e { return e.message }
   none
 }
 
 fn is_accepted(parts: Size, height: Size = 1, width: Size = 1) -> Bool {
   counts = List.filled(height, List.filled(width, Count(1)))
-  refusal(drafts.set(List.filled(parts, counts)).line()) is none
+  message_for(drafts.set(List.filled(parts, counts)).line()) is none
 }
 
 test "a set is accepted at each limit, and refused just past it" {
@@ -33,7 +34,7 @@ test "a part that's at fault is given by its position and its name" {
     (counts + `,"percent_of":"row"`, "parts[1].percent_of"),
     (counts + `,"percent_of":null`, "parts[1].percent_of"),
   )
-  message = refusal(elk_valley().line().replace(counts, bad)) else "accepted"
+  message = message_for(elk_valley().line().replace(counts, bad)) else "accepted"
   expect message.starts_with("\"{path}\"") and message.ends_with(`(the part is "Fernie")`)
 }
 
@@ -96,8 +97,7 @@ test "whatever is wrong with a set, its error gives a faulty part's position and
     if has_own_fault { fields.push(bad_fields[rng.below(bad_fields.size)]) }
 
     line = "\u{feff}".repeat(rng.below(2)) + object_of(edit rng, fields)
-    expect has_parts(line)
-    message = refusal(line) else panic("accepted")
+    message = message_for(line) else panic("accepted")
     if has_own_fault and not message.contains("parts[") and not message.contains("the part is") {
       continue
     }
@@ -110,20 +110,20 @@ test "whatever is wrong with a set, its error gives a faulty part's position and
 }
 
 test "a set with too many parts doesn't blame one of them" {
-  expect refusal(drafts.set(List.filled(1001, [[1]])).line())
+  expect message_for(drafts.set(List.filled(1001, [[1]])).line())
     == `"parts": must have 2 to 1000 parts`
 }
 
 test "a part can't have another's name, the whole's or a total's, however it's typed" {
   name = each("Elkford", "Elk Valley", "Total - Elk Valley", "ELKFORD ", "\u{feff}Elk Valley", "")
-  expect refusal(elk_valley().line().replace("Fernie", name)) is some(message)
+  expect message_for(elk_valley().line().replace("Fernie", name)) is some(message)
     and message.starts_with(`"parts[1].region"`)
 }
 
 fn refuses_second_name(first: Str, second: Str, whole: Str) -> Bool {
   parts = [drafts.part(first, drafts.elkford), drafts.part(second, drafts.fernie)]
   line = Draft { ..elk_valley(), region: whole, parts }.line()
-  refusal(line) is some(message) and message.starts_with(`"parts[1].region"`)
+  message_for(line) is some(message) and message.starts_with(`"parts[1].region"`)
 }
 
 test "no invisible character gets a part another's name, the whole's or a total's" {
@@ -143,23 +143,18 @@ test "no invisible character gets a part another's name, the whole's or a total'
 }
 
 test "names that only resemble each other are accepted, and the whole may be called a total" {
-  expect refusal(elk_valley().line().replace("Fernie", each("Elkford East", "Élkford"))) is none
-  expect refusal(elk_valley().line().replace("Elk Valley", "Total - Elk Valley")) is none
+  expect message_for(elk_valley().line().replace("Fernie", each("Elkford East", "Élkford"))) is none
+  expect message_for(elk_valley().line().replace("Elk Valley", "Total - Elk Valley")) is none
 }
 
 test "a set has no counts or values of its own" {
   field = each("counts", "values")
-  expect refusal(elk_valley().line().replace(`"parts"`, "\"{field}\":[[1,2,3],[4,5,6]],\"parts\""))
-    == "\"{field}\": can't be sent beside parts, since the server adds those up"
+  expect message_for(
+    elk_valley().line().replace(`"parts"`, "\"{field}\":[[1,2,3],[4,5,6]],\"parts\"")
+  ) == "\"{field}\": can't be sent beside parts, since the server adds those up"
 }
 
 test "a set's label that reads as a total's is quoted" {
-  expect refusal(elk_valley().line().replace("Drive", "Totaux")) is some(message)
+  expect message_for(elk_valley().line().replace("Drive", "Totaux")) is some(message)
     and message.ends_with(`(the label is "Totaux")`)
-}
-
-test "only an object with a field called parts is taken for a set" {
-  expect has_parts(elk_valley().line()) and has_parts(`{"parts":null}`)
-  expect has_parts(`{"parts":[{"region":"Elkford","region":"Fernie"}]}`)
-  expect not has_parts(each(`{"region":"parts"}`, `["parts"]`, `{"parts":[`))
 }

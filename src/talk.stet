@@ -1,15 +1,14 @@
 // Handles one connection: reads each line in turn, and sends its answer.
 import cores
-import json
 import net
 import runtime
 import tasks
 import server/listener
-import ./fault
 import ./frames { answer, error_line, frames_for }
-import ./request { Request, refusal_message }
+import ./request { Request }
 import ./set_publish { publish_set }
-import ./set_request
+import ./set_request { SetRequest }
+import ./submission
 import ./workload { Workload }
 
 const max_line_size = 4 << 20
@@ -26,20 +25,18 @@ pub const options: listener.Options = listener.Options {
 }
 
 pub fn handle_connection(edit connection: listener.Connection) {
-  // All that's sent is the answer to the table that was last read. If that line wasn't a valid
-  // table, it's a refusal, or else a table of a set, of which `answer_set` says more.
+  // All that's sent is the answer to the table or the set that was last read, or a refusal if that
+  // line was neither. `answer_line` says more.
   claim before listener.Connection.send_while_reading(_, sent, _) {
-    (last json.decode_strict<Request>(_) returned request
-        and any answer(asked) returned frames { asked == request and sent == frames })
-      or (not (last json.decode_strict<Request>(_) returned _)
+    (last submission.decode(_) returned :table(table)
+        and any answer(asked) returned frames { asked == table and sent == frames })
+      or (last submission.decode(_) returned :set(set) and any publish_set(asked) returned tables {
+        asked == set
+          and any frames_for(table) returned frames { tables.has(table) and sent == frames }
+      })
+      or (not (last submission.decode(_) returned _)
         and last error_line(_) returned refusal
         and sent == refusal)
-      or (not (last json.decode_strict<Request>(_) returned _)
-        and last set_request.decode(_) returned set
-        and any publish_set(asked) returned tables {
-          asked == set
-            and any frames_for(table) returned frames { tables.has(table) and sent == frames }
-        })
   }
 
   claim never uses network.io except [
@@ -60,42 +57,51 @@ pub fn handle_connection(edit connection: listener.Connection) {
   loop {
     connection.mark_idle()  // A shutdown doesn't wait for a connection that is between tables.
     line = read_frame(edit connection)
-    request = json.decode_strict<Request>(line) catch e {
-      if e.cause is not :not_json and set_request.has_parts(line) {
-        answer_set(edit connection, line, address_tenant)
-        continue
-      }
-
-      error = fault.syntax_error(line, e) else e
-      connection.send_while_reading(error_line(refusal_message(line, error)), max_read_ahead)
-
-      // A client that doesn't send JSON may be speaking some other protocol.
-      if error.cause is :not_json { return }
-      continue
-    }
-
-    // The largest tables take seconds, which mustn't hold up other analysts. Only the end of a
-    // shutdown cancels this work.
-    prepare_for(edit connection, workload.of_table(request), address_tenant)
-    frames = cores.compute(() => answer(request)) else fail listener.EndReason.draining
-    connection.send_while_reading(frames, max_read_ahead)
+    if not answer_line(edit connection, line, address_tenant) { return }
   }
 }
 
-fn answer_set(edit connection: listener.Connection, line: [u8], address_tenant: Int) {
-  // A set that isn't valid gets just a refusal. Any other gets just its tables' frames, in order.
+// Returns whether the connection may stay open.
+fn answer_line(edit connection: listener.Connection, line: [u8], address_tenant: Int) -> Bool {
+  // A line that isn't valid gets just a refusal, and any other gets its answer.
   claim before listener.Connection.send_while_reading(_, sent, _) {
-    earlier = listener.Connection.send_while_reading.calls.size
-    (last set_request.decode(line) returned set
-        and last frames_for(table) returned frames
-        and sent == frames
-        and any publish_set(asked) returned tables {
-          asked == set and earlier < tables.size and table == tables[earlier]
-        })
-      or (not (set_request.decode(_) returned _)
-        and earlier == 0
+    last submission.decode(line) returned _
+      or (not (submission.decode(_) returned _)
+        and listener.Connection.send_while_reading.calls.size == 0
         and last error_line(_) returned refusal
         and sent == refusal)
+  }
+
+  submitted = submission.decode(line) catch refusal {
+    connection.send_while_reading(error_line(refusal.message), max_read_ahead)
+    return not refusal.closes_connection
+  }
+
+  match submitted {
+    :table(table) => answer_table(edit connection, table, address_tenant)
+    :set(set) => answer_set(edit connection, set, address_tenant)
+  }
+
+  true
+}
+
+// The largest tables take seconds, which mustn't hold up other analysts. Only the end of a shutdown
+// cancels this work.
+fn answer_table(edit connection: listener.Connection, table: Request, address_tenant: Int) {
+  prepare_for(edit connection, workload.of_table(table), address_tenant)
+  frames = cores.compute(() => answer(table)) else fail listener.EndReason.draining
+  connection.send_while_reading(frames, max_read_ahead)
+}
+
+fn answer_set(edit connection: listener.Connection, set: SetRequest, address_tenant: Int) {
+  // A set gets just its tables' frames, in order.
+  claim before listener.Connection.send_while_reading(_, sent, _) {
+    earlier = listener.Connection.send_while_reading.calls.size
+    last frames_for(table) returned frames
+      and sent == frames
+      and any publish_set(asked) returned tables {
+        asked == set and earlier < tables.size and table == tables[earlier]
+      }
   }
 
   claim if succeeds {
@@ -104,13 +110,10 @@ fn answer_set(edit connection: listener.Connection, line: [u8], address_tenant: 
     }
   }
 
-  set = set_request.decode(line) catch e {
-    connection.send_while_reading(error_line(e.message), max_read_ahead)
-    return
-  }
-
   prepare_for(edit connection, workload.of_set(set), address_tenant)
   tables = cores.compute(() => publish_set(set)) else fail listener.EndReason.draining
+
+  prove every publish_set(_) returned made { made == tables }
 
   // Each table repeats the labels, so a short line can have a reply of over 100 MB. It's written a
   // table at a time, and other connections get their turns in between.

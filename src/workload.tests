@@ -1,4 +1,3 @@
-import json
 import ./drafts
 import ./request { Count }
 
@@ -7,7 +6,7 @@ fn zeros(height: Size, width: Size) -> List<List<Count>> {
 }
 
 fn table_of(height: Size, width: Size) -> Workload {
-  of_table(json.decode_strict<Request>(drafts.table(zeros(height, width)).line()))
+  of_table(request.decode(drafts.table(zeros(height, width)).line()))
 }
 
 fn set_of(parts: Size, height: Size, width: Size) -> Workload {
