@@ -2,8 +2,8 @@
 //
 // A change to a figure is counted as a *flow*, whose sign is reversed once for each axis on which
 // the figure is a total. Then a line still adds up just when its flows come to 0.
-import ./cycle { Loss }
 import ./exposure { can_fall }
+import ./loss { Loss }
 import ./stack { Axis, Place, Stack }
 
 // A position in the list.
@@ -51,7 +51,7 @@ pub fn Board.new(counts: Stack, values: Stack, order: [Size]) -> Board {
           place,
           count: counts.at(place),
           rising_flow: if reversals % 2 == 0 { 1 } else { -1 },
-          loss: Loss { totals: Int(counts.is_total(place)), value: values.at(place), cells: 1 },
+          loss: Loss.of_figure(values.at(place), counts.is_total(place)),
         })
       }
     }

@@ -4,21 +4,10 @@ import ./exposure {
   Line, can_cross, can_fall, cell_between, crossing_lines, line_count, rising_edge,
 }
 import ./grid { Cell, Grid }
-
-// What readers lose. Fields are compared in order, so a total is only blanked as a last resort.
-pub data Loss { totals: Int = 0, value: Int = 0, cells: Int = 0 }
-pub Loss is Ordered
-
-pub fn Loss.plus(self, other: Loss) -> Loss {
-  Loss { totals: @totals + other.totals, value: @value + other.value, cells: @cells + other.cells }
-}
-
-pub fn Loss.minus(self, other: Loss) -> Loss {
-  Loss { totals: @totals - other.totals, value: @value - other.value, cells: @cells - other.cells }
-}
+import ./loss { Loss }
 
 pub fn loss_of(values: Grid, cell: Cell) -> Loss {
-  Loss { totals: if values.is_total(cell) { 1 } else { 0 }, value: values.at(cell), cells: 1 }
+  Loss.of_figure(values.at(cell), values.is_total(cell))
 }
 
 // Returns the cells to blank so that `target` is on a cycle, with the least loss to readers. The
@@ -99,7 +88,7 @@ pub spec fn is_marked(marks: [List<Bool>], cell: Cell) -> Bool {
 data Route { loss: Loss, cells: List<Cell> }
 
 // The best way to a line that has been found so far. The start has no previous line.
-data Arrival { loss: Loss, previous: Line? }
+data LineArrival { loss: Loss, previous: Line? }
 
 fn cheapest_path(
   counts: Grid,
@@ -126,12 +115,12 @@ fn cheapest_ways(
   start: Line,
   goal: Line? = none,
   avoided: Cell? = none,
-) -> List<Arrival?> {
+) -> List<LineArrival?> {
   claim crosses_no_zero(counts, result)
 
-  var arrivals: List<Arrival?> = List.filled(line_count(counts), none)
+  var arrivals: List<LineArrival?> = List.filled(line_count(counts), none)
   var frontier = Heap<(Loss, Line)>()
-  arrivals[start] = Arrival { loss: Loss {}, previous: none }
+  arrivals[start] = LineArrival { loss: Loss {}, previous: none }
   frontier.push((Loss {}, start), (a, b) => a < b)
   while frontier.pop((a, b) => a < b) is some((loss, line)) {
     if line == goal { break }
@@ -143,7 +132,7 @@ fn cheapest_ways(
       if cell == avoided or not can_cross(counts, cell, line) { continue }
       total = loss.plus(added_loss(values, is_blank, cell))
       if arrivals[next] is some(known) and known.loss <= total { continue }
-      arrivals[next] = Arrival { loss: total, previous: line }
+      arrivals[next] = LineArrival { loss: total, previous: line }
       frontier.push((total, next), (a, b) => a < b)
     }
   }
@@ -151,7 +140,7 @@ fn cheapest_ways(
   arrivals
 }
 
-spec fn crosses_no_zero(counts: Grid, arrivals: [Arrival?]) -> Bool {
+spec fn crosses_no_zero(counts: Grid, arrivals: [LineArrival?]) -> Bool {
   every line, arrival in arrivals {
     if arrival is some(known) and known.previous is some(previous) {
       row = min(previous, line)
@@ -161,7 +150,7 @@ spec fn crosses_no_zero(counts: Grid, arrivals: [Arrival?]) -> Bool {
   }
 }
 
-fn cells_on_way(counts: Grid, arrivals: [Arrival?], goal: Line) -> List<Cell> {
+fn cells_on_way(counts: Grid, arrivals: [LineArrival?], goal: Line) -> List<Cell> {
   proved require crosses_no_zero(counts, arrivals)
   claim every cell in result { counts.is_positive_at(cell) }
 

@@ -101,20 +101,21 @@ fn graph_of(counts: Grid, edges: [(Int, Int)]) -> Graph {
 // without any one edge. If each edge is kept only in the direction that a depth-first search first
 // takes it, those are the strongly connected components.
 fn groups_between_bridges(undirected: Graph) -> List<u32> {
-  var search = Search { depths: List.filled(undirected.node_count, none) }
+  var orientation = Orientation { depths: List.filled(undirected.node_count, none) }
   for node in 0..undirected.node_count {
-    if search.depths[node] is none { search.visit(undirected, node, 0) }
+    if orientation.depths[node] is none { orientation.visit(undirected, node, 0) }
   }
 
-  oriented = Graph.from_edges(undirected.node_count, search.edges)
+  oriented = Graph.from_edges(undirected.node_count, orientation.edges)
     else panic("the search only takes the graph's own edges")
   oriented.strongly_connected_components().labels
 }
 
-type Search { depths: List<Int?>, edges: List<(Int, Int)> = [] }
+// The edges that the depth-first search has taken so far, and how deep it found each node.
+type Orientation { depths: List<Int?>, edges: List<(Int, Int)> = [] }
 
 // allow(may-not-terminate): each call visits a new line, and a table has only about 1,000.
-fn Search.visit(edit self, undirected: Graph, node: Line, depth: Int) {
+fn Orientation.visit(edit self, undirected: Graph, node: Line, depth: Int) {
   @depths[node] = depth
   for next in undirected.successors(node) {
     match @depths[next] {

@@ -4,7 +4,7 @@
 // again, backing out of dead ends. That could take exponential time, so it's only a second try at
 // saving a blank, after shift.stet has failed.
 import ./board { Board, Spot }
-import ./cycle { Loss }
+import ./loss { Loss }
 import ./shift { Step }
 
 // Longer shifts are seldom found, and looking for them uses up the effort.

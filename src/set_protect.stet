@@ -5,7 +5,7 @@
 // so far. A further cell is blank just while some cover uses it, so it can't be worked out either.
 // Then each further blank is given back, if the counts that lean on it can find other covers.
 import ./board { Board, Spot }
-import ./cycle { Loss }
+import ./loss { Loss }
 import ./patch { Patcher }
 import ./set_secrecy { Change }
 import ./shift { Search, Shift, Step }

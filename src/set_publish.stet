@@ -26,12 +26,12 @@ pub fn publish_set(set: SetRequest) -> List<Publication> {
       and table.internal.minimum == set.minimum
   }
 
-  claim has_shape_of(set, cells_of(result))
-  claim shows_only_what_it_may(set, cells_of(result))
-  claim has_safe_lines(cells_of(result), last_place(set), set.minimum)
+  claim has_shape_of(set, public_cells(result))
+  claim shows_only_what_it_may(set, public_cells(result))
+  claim has_safe_lines(public_cells(result), last_place(set), set.minimum)
 
   // For each blank, two sets fit all that's published and have different counts there.
-  claim set_secrecy.keeps_every_secret(cells_of(result), last_place(set))
+  claim set_secrecy.keeps_every_secret(public_cells(result), last_place(set))
 
   claim every t, table in result { explains(set, t, table.public.cells, table.internal.blanks) }
 
@@ -55,11 +55,11 @@ pub fn publish_set(set: SetRequest) -> List<Publication> {
     Publication.new(heading, cells[table], blanks)
   })
 
-  prove cells_of(tables) == cells
+  prove public_cells(tables) == cells
   tables
 }
 
-spec fn cells_of(tables: [Publication]) -> [List<List<Int?>>] {
+spec fn public_cells(tables: [Publication]) -> [List<List<Int?>>] {
   tables.map(table => table.public.cells)
 }
 

@@ -7,7 +7,7 @@
 // or two rows or two columns of every table. Other shapes of shift exist, but are much harder to
 // find.
 import ./board { Board, Span, Spot }
-import ./cycle { Loss }
+import ./loss { Loss }
 
 pub data Step { spot: Spot, flow: Int }
 
@@ -107,7 +107,7 @@ inline fn Planes.price(self, board: Board, from: Size, to: Size) -> Loss? {
   board.price(spot).plus(board.price(spot + @offset))
 }
 
-data Arrival { price: Loss, previous: Size }
+data NodeArrival { price: Loss, previous: Size }
 
 // Dijkstra's algorithm, from the start to the goal. The last edges are priced first, so that it can
 // stop as soon as even the cheapest of them would cost too much.
@@ -119,9 +119,9 @@ fn Search.try_cycle(edit self, board: Board, first_price: Loss, planes: Planes) 
   })
 
   least_last = last_edges.filter_map(price => price).min() else return
-  var arrivals: List<Arrival?> = List.filled(planes.node_count(), none)
+  var arrivals: List<NodeArrival?> = List.filled(planes.node_count(), none)
   var frontier = Heap<(Loss, Size)>()
-  arrivals[planes.start] = Arrival { price: first_price, previous: planes.goal }
+  arrivals[planes.start] = NodeArrival { price: first_price, previous: planes.goal }
   frontier.push((first_price, planes.start), (a, b) => a < b)
   while frontier.pop((a, b) => a < b) is some((price, node)) {
     if not @can_afford(price.plus(least_last)) { return }
@@ -133,7 +133,7 @@ fn Search.try_cycle(edit self, board: Board, first_price: Loss, planes: Planes) 
       total = price.plus(planes.price(board, node, next) else continue)
       if next == planes.goal or not @can_afford(total.plus(least_last)) { continue }
       if arrivals[next] is some(known) and known.price <= total { continue }
-      arrivals[next] = Arrival { price: total, previous: node }
+      arrivals[next] = NodeArrival { price: total, previous: node }
       frontier.push((total, next), (a, b) => a < b)
       if next >= planes.near.size
           and last_edges[next - planes.near.size] is some(last)
@@ -146,7 +146,7 @@ fn Search.try_cycle(edit self, board: Board, first_price: Loss, planes: Planes) 
 }
 
 // The steps in both planes, around the cycle that goes from the start to `last` and then the goal.
-fn Planes.steps_through(self, arrivals: [Arrival?], last: Size) -> List<Step> {
+fn Planes.steps_through(self, arrivals: [NodeArrival?], last: Size) -> List<Step> {
   var steps: List<Step> = [@step(last, @goal)], node = last
   while arrivals[node] is some(arrival) {
     steps.push(@step(arrival.previous, node))

@@ -2,13 +2,11 @@
 //
 // A *line* is a row, a column, or one position taken through all the tables. Each runs along one
 // axis, and ends with its total.
-import json { Json }
 import ./grid { true_figure }
 import ./request { Count }
 
 // A position in a Stack, counted from 0.
-pub data Place is Json { table: Size, row: Size, column: Size }
-pub Place is Ordered
+pub data Place { table: Size, row: Size, column: Size }
 
 pub type Axis = table | row | column
 

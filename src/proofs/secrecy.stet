@@ -50,17 +50,17 @@ proof fn drift_keeps_secrets(drift: Guess, truth: Guess, public: [List<Int?>]) {
       if public[r][c] is none { is_secret(public, r, c) }
     }
   } by {
-    other = second_table(drift, truth, Spot { row: r, column: c })
+    other = second_table(drift, truth, Position { row: r, column: c })
     adds_up_when_balanced(other)  // It's balanced, so it adds up.
     prove fits(other, public)
     prove other.at(r, c) != truth.at(r, c)  // So it and the truth are the two guesses.
   }
 }
 
-spec data Spot { row: Int, column: Int }
+spec data Position { row: Int, column: Int }
 
-spec fn Guess.has(self, spot: Spot) -> Bool {
-  0 <= spot.row < @rows.size and 0 <= spot.column < @width
+spec fn Guess.has(self, cell: Position) -> Bool {
+  0 <= cell.row < @rows.size and 0 <= cell.column < @width
 }
 
 spec fn Guess.has_shape_of(self, other: Guess) -> Bool {
@@ -135,37 +135,37 @@ proof fn adds_up_when_balanced(table: Guess) {
 }
 
 // The line that a cell's flow leaves, and the one that it enters.
-spec fn Guess.source(self, spot: Spot) -> Int {
-  if @flow(spot.row, spot.column) > 0 { spot.row } else { @rows.size + spot.column }
+spec fn Guess.source(self, cell: Position) -> Int {
+  if @flow(cell.row, cell.column) > 0 { cell.row } else { @rows.size + cell.column }
 }
 
-spec fn Guess.target(self, spot: Spot) -> Int {
-  if @flow(spot.row, spot.column) > 0 { @rows.size + spot.column } else { spot.row }
+spec fn Guess.target(self, cell: Position) -> Int {
+  if @flow(cell.row, cell.column) > 0 { @rows.size + cell.column } else { cell.row }
 }
 
 spec fn is_in(set: [Bool], line: Int) -> Bool { 0 <= line < set.size and set[line] }
 
-spec fn Guess.moves(self, spot: Spot) -> Bool { @has(spot) and @at(spot.row, spot.column) != 0 }
+spec fn Guess.moves(self, cell: Position) -> Bool { @has(cell) and @at(cell.row, cell.column) != 0 }
 
-spec fn Guess.leaves(self, set: [Bool], spot: Spot) -> Bool {
-  @moves(spot) and is_in(set, @source(spot)) and not is_in(set, @target(spot))
+spec fn Guess.leaves(self, set: [Bool], cell: Position) -> Bool {
+  @moves(cell) and is_in(set, @source(cell)) and not is_in(set, @target(cell))
 }
 
-spec fn Guess.enters(self, set: [Bool], spot: Spot) -> Bool {
-  @moves(spot) and is_in(set, @target(spot)) and not is_in(set, @source(spot))
+spec fn Guess.enters(self, set: [Bool], cell: Position) -> Bool {
+  @moves(cell) and is_in(set, @target(cell)) and not is_in(set, @source(cell))
 }
 
-spec fn Guess.way_out(self, set: [Bool]) -> Spot? {
-  claim if result is some(spot) { @leaves(set, spot) }
+spec fn Guess.way_out(self, set: [Bool]) -> Position? {
+  claim if result is some(cell) { @leaves(set, cell) }
   claim if result is none {
     every row in 0..@rows.size {
-      every column in 0..@width { not @leaves(set, Spot { row, column }) }
+      every column in 0..@width { not @leaves(set, Position { row, column }) }
     }
   }
 
   for row in 0..@rows.size {
     for column in 0..@width {
-      if @leaves(set, Spot { row, column }) { return Spot { row, column } }
+      if @leaves(set, Position { row, column }) { return Position { row, column } }
     }
   }
 
@@ -181,7 +181,7 @@ spec fn Guess.row_to_set(self, set: [Bool], row: Int) -> Int {
 }
 
 // What flows into a set of lines has to flow out again.
-proof fn has_way_out(drift: Guess, set: [Bool], entry: Spot) {
+proof fn has_way_out(drift: Guess, set: [Bool], entry: Position) {
   require drift.is_balanced(), drift.enters(set, entry)
   claim drift.way_out(set) is not none
 
@@ -208,7 +208,7 @@ proof fn has_way_out(drift: Guess, set: [Bool], entry: Spot) {
         inside * drift.flow(r, c) <= drift.flow_to_set(set, r, c)
       } by {
         // This is where having no way out comes in.
-        prove not drift.leaves(set, Spot { row: r, column: c })
+        prove not drift.leaves(set, Position { row: r, column: c })
       }
 
       sum_scaled(columns, inside, c => drift.flow(r, c), c => inside * drift.flow(r, c))
@@ -234,54 +234,54 @@ proof fn sum_less(size: Int, at: Int, f: fn(Int) -> Int, g: fn(Int) -> Int) {
 }
 
 // Changes one cell by 1, in the direction of the drift.
-spec fn nudged(table: Guess, drift: Guess, spot: Spot) -> Guess {
+spec fn nudged(table: Guess, drift: Guess, cell: Position) -> Guess {
   opaque
 
-  require table.has_shape_of(drift), drift.moves(spot)
+  require table.has_shape_of(drift), drift.moves(cell)
   claim result.has_shape_of(drift)
   claim every row in 0..drift.rows.size {
     every column in 0..drift.width {
       result.at(row, column)
         == table.at(row, column)
-          + if row == spot.row and column == spot.column { drift.step(row, column) } else { 0 }
+          + if row == cell.row and column == cell.column { drift.step(row, column) } else { 0 }
     }
   }
 
-  count = table.at(spot.row, spot.column) + drift.step(spot.row, spot.column)
-  row = table.rows[spot.row].with_item_at(spot.column, count)
-  Guess { rows: table.rows.with_item_at(spot.row, row), width: table.width }
+  count = table.at(cell.row, cell.column) + drift.step(cell.row, cell.column)
+  row = table.rows[cell.row].with_item_at(cell.column, count)
+  Guess { rows: table.rows.with_item_at(cell.row, row), width: table.width }
 }
 
 spec fn Guess.step(self, row: Int, column: Int) -> Int {
   if @at(row, column) > 0 { 1 } else if @at(row, column) < 0 { -1 } else { 0 }
 }
 
-proof fn nudge_moves_one(table: Guess, drift: Guess, spot: Spot) {
-  require table.has_shape_of(drift), drift.moves(spot)
+proof fn nudge_moves_one(table: Guess, drift: Guess, cell: Position) {
+  require table.has_shape_of(drift), drift.moves(cell)
   claim every line in 0..drift.lines() {
-    nudged(table, drift, spot).outflow(line)
-      == table.outflow(line) + Int(line == drift.source(spot)) - Int(line == drift.target(spot))
+    nudged(table, drift, cell).outflow(line)
+      == table.outflow(line) + Int(line == drift.source(cell)) - Int(line == drift.target(cell))
   }
 
-  after = nudged(table, drift, spot)
-  one = if drift.flow(spot.row, spot.column) > 0 { 1 } else { -1 }
+  after = nudged(table, drift, cell)
+  one = if drift.flow(cell.row, cell.column) > 0 { 1 } else { -1 }
   prove every r in 0..drift.rows.size {
-    after.out_of_row(r) == table.out_of_row(r) + if r == spot.row { one } else { 0 }
+    after.out_of_row(r) == table.out_of_row(r) + if r == cell.row { one } else { 0 }
   } by {
     sum_differs_at(
       range_list(0, drift.width),
-      spot.column,
+      cell.column,
       c => after.flow(r, c),
       c => table.flow(r, c),
     )
   }
 
   prove every c in 0..drift.width {
-    after.into_column(c) == table.into_column(c) + if c == spot.column { one } else { 0 }
+    after.into_column(c) == table.into_column(c) + if c == cell.column { one } else { 0 }
   } by {
     sum_differs_at(
       range_list(0, drift.rows.size),
-      spot.row,
+      cell.row,
       r => after.flow(r, c),
       r => table.flow(r, c),
     )
@@ -292,7 +292,7 @@ proof fn nudge_moves_one(table: Guess, drift: Guess, spot: Spot) {
 spec data Way { start: Int, table: Guess }
 
 // Follows the drift from some line of a set to the source of `blank`, without entering the set.
-spec fn way_back(drift: Guess, truth: Guess, blank: Spot, set: [Bool]) -> Way {
+spec fn way_back(drift: Guess, truth: Guess, blank: Position, set: [Bool]) -> Way {
   opaque
 
   require drift.is_balanced(), truth.is_balanced(), truth.has_shape_of(drift), drift.moves(blank)
@@ -308,7 +308,7 @@ spec fn way_back(drift: Guess, truth: Guess, blank: Spot, set: [Bool]) -> Way {
       change = result.table.at(row, column) - truth.at(row, column)
       change == 0
         or (change == drift.step(row, column)
-          and not is_in(set, drift.target(Spot { row, column })))
+          and not is_in(set, drift.target(Position { row, column })))
     }
   }
 
@@ -324,7 +324,7 @@ spec fn way_back(drift: Guess, truth: Guess, blank: Spot, set: [Bool]) -> Way {
 }
 
 // The true table, with the cells nudged along a cycle through `blank`.
-spec fn second_table(drift: Guess, truth: Guess, blank: Spot) -> Guess {
+spec fn second_table(drift: Guess, truth: Guess, blank: Position) -> Guess {
   opaque
 
   require drift.is_balanced(), truth.is_balanced(), truth.has_shape_of(drift), drift.moves(blank)
