@@ -3,7 +3,8 @@
 //
 // Each small count gets a cover, which is a shift that's as cheap as can be found, given the blanks
 // so far. A further cell is blank just while some cover uses it, so it can't be worked out either.
-// Then each further blank is given back, if the counts that lean on it can find other covers.
+// Then each further blank is traded for cheaper ones if it can be. Last, each is given back if the
+// counts that lean on it can find other covers among the blanks.
 import ./board { Board, Spot }
 import ./loss { Loss }
 import ./patch { Patcher }
@@ -30,8 +31,8 @@ pub fn choose(
 ) -> Choice {
   var plan = Plan.new(Board.new(counts, values, order), minimum)
   plan.cover_all(effort)
-  plan.give_back(effort, may_trade: true)
-  plan.give_back(effort, may_trade: false)
+  plan.trade_all(effort)
+  plan.give_back_all(effort)
   plan.choice()
 }
 
@@ -142,56 +143,98 @@ fn Plan.cover_all(edit self, effort: Int) {
   }
 }
 
-// Only a shift whose figures are all blank costs less than this.
-const any_loss: Loss = Loss { cells: 1 }
-
-// Tries to do without each further blank, from the most valuable to the least. A trade blanks other
-// cells in its place, if readers lose less by those than by the ones that are given back.
-fn Plan.give_back(edit self, effort: Int, may_trade: Bool) {
+fn Plan.trade_all(edit self, effort: Int) {
   @effort_left = effort
-  @needed_by.clear()
-  further = List.filled_by(@uses.size, spot => Int(spot)).filter(spot => @is_further(spot))
-  for at, spot in reverse further.sorted_by(spot => @board.figures[spot].loss) {
+  for at, spot in reverse @further_by_loss() {
     if @effort_left <= 0 { return }
-    if @is_further(spot) and @do_without(spot, @effort_left / (at + 1), may_trade) is some(need) {
-      @needed_by[spot] = need
-    }
+    if @is_further(spot) { @trade(spot, @effort_left / (at + 1)) }
   }
 }
 
-// Replaces the covers that use a further blank. If it can't, it changes nothing, and returns the
-// need that it found no other cover for.
-fn Plan.do_without(edit self, blank: Spot, effort: Int, may_trade: Bool) -> Size? {
-  old_steps = @covers_at[blank].filter_map(at => @covers[at]).flat_map(cover => cover.steps)
-  unused = @release(old_steps)
-  var limit = any_loss
-  if may_trade {
-    @settle(unused)
-    limit = Loss {}
-    for spot in unused { limit = limit.plus(@board.price(spot)) }
+fn Plan.give_back_all(edit self, effort: Int) {
+  @effort_left = effort
+  for at, spot in reverse @further_by_loss() {
+    if @effort_left <= 0 { return }
+    if @is_further(spot) { @give_back(spot, @effort_left / (at + 1)) }
   }
+}
+
+// The passes go through these from the last, which is the most valuable.
+fn Plan.further_by_loss(self) -> List<Spot> {
+  further = List.filled_by(@uses.size, spot => Int(spot)).filter(spot => @is_further(spot))
+  further.sorted_by(spot => @board.figures[spot].loss)
+}
+
+// Blanks other cells in this one's place, if readers lose less by those than by the ones that are
+// given back.
+fn Plan.trade(edit self, blank: Spot, effort: Int) {
+  var attempt = @begin_attempt(blank)
+  @settle(attempt.unused)
+  var limit = Loss {}
+  for spot in attempt.unused { limit = limit.plus(@board.price(spot)) }
 
   @board.forbid(blank)
-  var new_covers = List<Cover>()
-  for need in unused.flat_map(spot => @needs_at[spot]) {
+  for need in attempt.unused.flat_map(spot => @needs_at[spot]) {
     if @is_met(need) { continue }
-    var found = @cheapest_for(need, limit, min(effort, @effort_left))
-    if found is none and not may_trade { found = @patched_for(need, min(effort, @effort_left)) }
-    Shift { price, steps } = take found else {
-      @hold(old_steps)
-      @settle(@release(new_covers.flat_map(cover => cover.steps)))
-      return need
-    }
-
+    Shift { price, steps } =
+      @cheapest_for(need, limit, min(effort, @effort_left)) else return @undo_attempt(attempt)
     limit = limit.minus(price)
-    @hold(steps)
-    new_covers.push(Cover { protects: @needs[need].small, steps })
+    @add_cover(edit attempt, need, steps)
   }
 
-  for at in @covers_at[blank] { @covers[at] = none }
-  for cover in take new_covers { @record(cover) }
-  @settle(unused)
-  none
+  @finish_attempt(attempt)
+}
+
+// Only a shift whose figures are all blank costs less than this.
+const any_loss: Loss = Loss { cells: 1 }
+
+// Publishes a further blank, if that takes no new ones. Otherwise it notes the need that keeps it.
+fn Plan.give_back(edit self, blank: Spot, effort: Int) {
+  var attempt = @begin_attempt(blank)
+  @board.forbid(blank)
+  for need in attempt.unused.flat_map(spot => @needs_at[spot]) {
+    if @is_met(need) { continue }
+    found = @cheapest_for(need, any_loss, min(effort, @effort_left))
+      else @patched_for(need, min(effort, @effort_left))
+    Shift { steps, .. } = take found else {
+      @needed_by[blank] = need
+      return @undo_attempt(attempt)
+    }
+
+    @add_cover(edit attempt, need, steps)
+  }
+
+  @finish_attempt(attempt)
+}
+
+// A try at replacing the covers that use one further blank.
+data Attempt {
+  blank: Spot,
+  old_steps: List<Step>,
+  unused: List<Spot>,  // The figures that only the old covers used.
+  new_covers: List<Cover> = [],
+}
+
+fn Plan.begin_attempt(edit self, blank: Spot) -> Attempt {
+  old_steps = @covers_at[blank].filter_map(at => @covers[at]).flat_map(cover => cover.steps)
+  unused = @release(old_steps)
+  Attempt { blank, old_steps, unused }
+}
+
+fn Plan.add_cover(edit self, edit attempt: Attempt, need: Size, take steps: List<Step>) {
+  @hold(steps)
+  attempt.new_covers.push(Cover { protects: @needs[need].small, steps })
+}
+
+fn Plan.undo_attempt(edit self, attempt: Attempt) {
+  @hold(attempt.old_steps)
+  @settle(@release(attempt.new_covers.flat_map(cover => cover.steps)))
+}
+
+fn Plan.finish_attempt(edit self, take attempt: Attempt) {
+  for at in @covers_at[attempt.blank] { @covers[at] = none }
+  for cover in take attempt.new_covers { @record(cover) }
+  @settle(attempt.unused)
 }
 
 fn Plan.cheapest_for(edit self, need: Size, limit: Loss?, effort: Int) -> Shift? {

@@ -31,9 +31,9 @@ test "each pass keeps every count covered and never loses readers more, whatever
     counts = samples.stack_of(samples.random_parts(edit rng, 5, 5))
     var plan = Plan.new(samples.board_of(counts), 5)
     plan.cover_all(effort)
-    for pass, may_trade in [false, true] {
+    for pass in 0..2 {
       before = plan.loss()
-      plan.give_back(effort, may_trade)
+      if pass == 0 { plan.give_back_all(effort) } else { plan.trade_all(effort) }
       expect plan.is_consistent() and plan.loss() <= before
       gains[pass] += Int(plan.loss() < before)
     }
