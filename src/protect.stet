@@ -15,40 +15,34 @@ pub fn further_blanks(counts: Grid, values: Grid, small: [Cell], minimum: Int) -
 
   // Hide the exact counts first, and if that leaves no line tight, stop. Tables have been published
   // with just those blanks, and a reader could compare them with any other choice.
-  further = choose(counts, values, small, no_minimum, [])
+  further = choose(counts, values, small, :secrecy, [])
   taken = further.keys()
   if tight_lines(counts, small + taken, minimum).is_empty() { return further }
 
-  choose(counts, values, small, minimum, taken)
+  choose(counts, values, small, :secrecy_and_headroom(minimum), taken)
 }
 
-// No line is tight at this minimum, so it only asks that no count can be worked out.
-const no_minimum = 1
+// That no small count can be worked out, or also that no line shows one to be below this minimum.
+type Goal = secrecy | secrecy_and_headroom(minimum: Int)
 
 // Protects every small count, beginning with the cells that are already taken.
-fn choose(
-  counts: Grid,
-  values: Grid,
-  small: [Cell],
-  minimum: Int,
-  taken: [Cell],
-) -> Map<Cell, Cell> {
+fn choose(counts: Grid, values: Grid, small: [Cell], goal: Goal, taken: [Cell]) -> Map<Cell, Cell> {
   claim every cell, protected in result {
     (taken.has(cell) or (counts.is_positive_at(cell) and not small.has(cell)))
       and small.has(protected)
   }
 
-  further = cover_and_trim(counts, values, small, minimum, taken)
+  further = cover_and_trim(counts, values, small, goal, taken)
 
   // A count may lean on a total just because it was blank already. If only such counts still need
   // that total, give it back, and cover them with other cells.
   totals = further.keys().filter(cell => counts.is_total(cell))
   needed_totals =
-    keep_needed(counts, values, small, minimum, totals, spare: spare_cells(counts, small))
+    keep_needed(counts, values, small, goal, totals, spare: spare_cells(counts, small))
   if needed_totals.size == totals.size { return further }
 
   kept = further.keys().filter(cell => not counts.is_total(cell) or needed_totals.has(cell))
-  cover_and_trim(counts, values, small, minimum, kept)
+  cover_and_trim(counts, values, small, goal, kept)
 }
 
 // All the cells that could be blanked before resorting to a total.
@@ -63,10 +57,10 @@ fn cover_and_trim(
   counts: Grid,
   values: Grid,
   small: [Cell],
-  minimum: Int,
+  goal: Goal,
   taken: [Cell],
 ) -> Map<Cell, Cell> {
-  keep_needed(counts, values, small, minimum, cover_each(counts, values, small, minimum, taken))
+  keep_needed(counts, values, small, goal, cover_each(counts, values, small, goal, taken))
 }
 
 // Adds to the cells that are already taken, until every small count is protected.
@@ -74,7 +68,7 @@ fn cover_each(
   counts: Grid,
   values: Grid,
   small: [Cell],
-  minimum: Int,
+  goal: Goal,
   taken: [Cell] = [],
 ) -> List<Cell> {
   claim every cell in result {
@@ -86,12 +80,14 @@ fn cover_each(
   mark_all(edit is_blank, blanks)
 
   // Each new cycle joins lines that no cycle joined before, so there are fewer rounds than lines.
-  while first_at_risk(counts, blanks, small, no_minimum) is some(target) {
+  while first_at_risk(counts, blanks, small, :secrecy) is some(target) {
     cover = cycle.cheapest_cover(counts, values, is_blank, target)
     if cover.is_empty() { panic("an exposed blank isn't on a cycle yet") }
     mark_all(edit is_blank, cover)
     blanks.extend(cover)
   }
+
+  :secrecy_and_headroom(minimum) = goal else return blanks.split_off(small.size)
 
   // A taken cell that's exposed is no help to its line. One cover may serve several lines, and then
   // the later ones' are empty.
@@ -122,7 +118,7 @@ fn keep_needed(
   counts: Grid,
   values: Grid,
   small: [Cell],
-  minimum: Int,
+  goal: Goal,
   candidates: [Cell],
   spare: [Cell] = [],
 ) -> Map<Cell, Cell> {
@@ -134,7 +130,7 @@ fn keep_needed(
   for at, candidate in reverse ranked {
     // Only candidates that have been kept come after this one, so the others don't move.
     _ = blanks.swap_remove(small.size + spare.size + at)
-    if first_at_risk(counts, blanks, small, minimum) is some(protected) {
+    if first_at_risk(counts, blanks, small, goal) is some(protected) {
       needed[candidate] = protected
       blanks.push(candidate)
     }
@@ -143,15 +139,15 @@ fn keep_needed(
   needed
 }
 
-// Returns a small count that's exposed, or else one whose line is tight once a reader has filled in
-// the blanks that are. The small counts come first in `blanks`, so if any is exposed, the first
-// exposed blank is one.
-fn first_at_risk(counts: Grid, blanks: [Cell], small: [Cell], minimum: Int) -> Cell? {
+// Returns a small count that's exposed. Or else, if the goal is headroom too, one whose line is
+// tight once a reader has filled in the blanks that are. The small counts come first in `blanks`,
+// so if any is exposed, the first exposed blank is one.
+fn first_at_risk(counts: Grid, blanks: [Cell], small: [Cell], goal: Goal) -> Cell? {
   claim if result is some(cell) { small.has(cell) }
 
   solved = exposed(counts, blanks)
   if solved.first() is some(first) and small.has(first) { return first }
-  if minimum == no_minimum { return none }
+  :secrecy_and_headroom(minimum) = goal else return none
 
   tight = try tight_lines(counts, without(blanks, solved), minimum).first()
   if not small.has(tight.first_blank) { panic("a tight line's blanks are all small") }

@@ -19,7 +19,8 @@ test "every further blank is needed by the count that it names, and together the
       expect reader.is_given_away(counts.rows, public, protected.row, protected.column, minimum)
     }
 
-    given_back += cover_each(counts, counts, small, minimum).size - further.size
+    given_back += cover_each(counts, counts, small, :secrecy_and_headroom(minimum)).size
+      - further.size
   }
 
   expect given_back > 0
@@ -29,7 +30,7 @@ test "a cell that a later cycle makes needless is given back" {
   // The 2 first takes the cheap square with the 5s. The 3 then takes a square that protects both.
   counts = grid.with_totals([[2, 5, 20], [5, 5, 0], [20, 0, 3]], 3)
   small = [Cell { row: 0, column: 0 }, Cell { row: 2, column: 2 }]
-  expect cover_each(counts, counts, small, 5).size == 5
+  expect cover_each(counts, counts, small, :secrecy_and_headroom(5)).size == 5
   expect Set.of(further_blanks(counts, counts, small, 5).keys())
     == Set.of([Cell { row: 0, column: 2 }, Cell { row: 2, column: 0 }])
 }
@@ -40,7 +41,7 @@ test "when either of two cells can be given back, readers get the one that's wor
   values = grid.with_totals([[4, 9, 4], [7, 8, 8], [6, 5, 4]], 3)
   small = counts.cells().filter(cell => counts.at(cell) == 2)
   (dearer, cheaper) = (Cell { row: 2, column: 0 }, Cell { row: 2, column: 1 })
-  taken = cover_each(counts, values, small, 3)
+  taken = cover_each(counts, values, small, :secrecy_and_headroom(3))
   expect taken.has(dearer) and taken.has(cheaper)
   further = further_blanks(counts, values, small, 3)
   expect further.has(cheaper) and not further.has(dearer)
