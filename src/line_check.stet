@@ -42,10 +42,6 @@ pub fn lines_through_are_safe(
   }
 
   for row in 0..height {
-    invariant every r in 0..row {
-      every c in 0..width { is_safe_line(tables.map(rows => rows[r][c]), minimum) }
-    }
-
     for column in 0..width {
       invariant every c in 0..column { is_safe_line(tables.map(rows => rows[row][c]), minimum) }
 

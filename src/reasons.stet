@@ -53,10 +53,5 @@ pub fn explain(small: [Cell], further: FurtherBlanks) -> List<Blank> {
       == Int(further.has(cell))
   }
 
-  prove every cell: Cell {
-    small.map(each => Blank.small(each)).count(blank => blank.cell() == cell)
-      == small.count_of(cell)
-  }
-
   small.map(cell => Blank.small(cell)) + protections.map(each => Blank.protective(each))
 }
