@@ -21,7 +21,8 @@ pub data Request {
   values: List<List<Count>>? = none,  // What each cell is worth to readers, if not its count.
   percent_of: PercentOf? = none,
 }
-  where has_shape(counts, rows.size, columns.size),
+  where rows.size * columns.size <= max_cells,
+    has_shape(counts, rows.size, columns.size),
     if values is some(given) { has_shape(given, rows.size, columns.size) }
 
 // A table as it's sent. Its shape is checked afterward, just as a part's is.

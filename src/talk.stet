@@ -63,7 +63,7 @@ pub fn handle_connection(edit connection: listener.Connection) {
 
 // Returns whether the connection may stay open.
 fn answer_line(edit connection: listener.Connection, line: [u8], address_tenant: Int) -> Bool {
-  // A line that isn't valid gets just a refusal, and any other gets its answer.
+  // A line that isn't valid gets just a refusal.
   claim before listener.Connection.send_while_reading(_, sent, _) {
     last submission.decode(line) returned _
       or (not (submission.decode(_) returned _)
